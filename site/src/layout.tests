@@ -1,4 +1,4 @@
-fn at(x: Int, y: Int) -> Point { Point { x, y } }
+import ./samples { at }
 
 // An L, whose short arm is at the top right.
 fn dogleg() -> Layout {

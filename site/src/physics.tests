@@ -1,12 +1,5 @@
 import ./layout { Piece }
-
-fn at(x: Int, y: Int) -> Point { Point { x, y } }
-
-// A box 400 wide and 600 long, whose cup is 400 straight up from the tee.
-fn box(pieces: List<Piece> = []) -> Layout {
-  outline: List<Point> = [at(0, 600), at(0, 0), at(400, 0), at(400, 600)]
-  Layout { outline, tee: at(200, 550), cup: at(200, 150), pieces }
-}
+import ./samples { at, box }
 
 fn putt(layout: Layout, aim: Aim, power: Power) -> Roll {
   roll(layout, layout.tee, Shot { aim, power })
