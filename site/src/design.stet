@@ -1,0 +1,64 @@
+// A hole's layout together with the reasons for it. A Design can't say anything untrue about its
+// own layout, because the only way to get a tailored one is to pass the replays here.
+import json { Json }
+import ./habits { Habit }
+import ./layout { Layout }
+import ./physics { Roll, roll }
+import ./stock
+import ./stroke { Stroke }
+
+// `evidence` has the strokes that showed the habit, out of the last `studied`. `favorite` is the
+// one of them that the hole turns into a hazard.
+pub data Block is Json { habit: Habit, studied: Int, evidence: List<Stroke>, favorite: Stroke }
+
+// What a hole is asked to do. There's no block if the player has no habit.
+pub data Brief is Json { miss: Stroke, block: Block? }
+
+// Why a hole is plain: there was no miss to build it round, or nothing passed the replays.
+pub type Excuse = no_miss | failed
+pub Excuse is Json
+
+pub type Plan = opening | plain(Excuse) | tailored(Brief)
+pub Plan is Json
+
+pub type Design { pub readonly layout: Layout, pub readonly plan: Plan }
+  // The chosen miss really was one, and the same aim and power drop it from this hole's tee.
+  claim if @plan is :tailored(brief) {
+    brief.miss.ending != :holed and roll(@layout, @layout.tee, brief.miss.shot).ending == :holed
+  }
+  // The favorite shot ends in a hazard.
+  claim if @plan is :tailored(brief) and brief.block is some(block) {
+    roll(@layout, @layout.tee, block.favorite.shot).ending is :water | :sand
+  }
+
+pub Design is Json
+
+pub fn Design.opening() -> Design { Design { layout: stock.opening(), plan: :opening } }
+
+pub fn Design.plain(number: Int, excuse: Excuse) -> Design {
+  claim result.layout.pieces.is_empty() and result.plan == :plain(excuse)
+
+  Design { layout: stock.plain(number), plan: :plain(excuse) }
+}
+
+// This is none unless the layout does what the brief asks.
+pub fn Design.tailored(layout: Layout, brief: Brief) -> Design? {
+  claim if result is some(design) { design.layout == layout and design.plan == :tailored(brief) }
+
+  if not brief.miss.is_miss() or replay(layout, brief.miss).ending != :holed { return none }
+  if brief.block is some(block) and not is_caught(replay(layout, block.favorite)) { return none }
+  Design { layout, plan: :tailored(brief) }
+}
+
+// Plays an earlier stroke's aim and power from another hole's tee.
+pub fn replay(layout: Layout, stroke: Stroke) -> Roll { roll(layout, layout.tee, stroke.shot) }
+
+pub fn is_caught(rolled: Roll) -> Bool { rolled.ending is :water | :sand }
+
+pub fn Design.brief(self) -> Brief? {
+  if @plan is :tailored(brief) { brief } else { none }
+}
+
+pub fn Design.par(self) -> Int {
+  if @plan is :plain(_) { 2 } else { 3 }
+}
