@@ -1,0 +1,84 @@
+// Builds a hole for a brief, by making random drafts and keeping the best that passes its replays.
+// Nothing here has to be right, since `Design.tailored` has the last word.
+import random { Rng }
+import ./design { Brief, Design, replay }
+import ./geometry { Point, Vector }
+import ./layout { Layout, Piece }
+import ./outlines { Shape }
+import ./physics { Roll, Shot, roll }
+import ./routing
+
+const most_drafts = 120
+const enough_designs = 5
+const tee_room = 24.0
+
+pub fn build(brief: Brief, edit rng: Rng) -> Design? {
+  claim if result is some(design) { design.plan == :tailored(brief) }
+
+  var best: Design? = none, best_appeal = 0, found = 0
+  for _ in 0..most_drafts {
+    layout = draft(brief, edit rng) else continue
+    design = Design.tailored(layout, brief) else continue
+    score = appeal(layout, brief.miss.shot)
+    if best is none or score > best_appeal { (best, best_appeal) = (some(design), score) }
+
+    found += 1
+    if found == enough_designs { break }
+  }
+
+  best
+}
+
+fn draft(brief: Brief, edit rng: Rng) -> Layout? {
+  var layout = empty_green(edit rng)
+  if not layout.is_open(layout.tee.vector(), tee_room) { return none }
+
+  layout = try routing.route(layout, brief.miss.shot, edit rng)
+  decorate(edit layout, [replay(layout, brief.miss)], edit rng)
+  layout
+}
+
+// The cup starts off the green, so that trial shots can roll to their end.
+fn empty_green(edit rng: Rng) -> Layout {
+  shape = Shape.all[rng.below(Shape.all.size)]
+  outline = shape.outline(is_mirrored: rng.chance(0.5), shift: rng.between(-40, 40))
+  (left, right) = (outline[0].x, outline[outline.size - 1].x)
+  tee = Point { x: rng.between(left + 20, right - 20), y: rng.between(600, 630) }
+  Layout { outline, tee, cup: Point { x: -100, y: -100 } }
+}
+
+// Fills some empty green with bumpers and sand, well away from the replays.
+fn decorate(edit layout: Layout, replays: [Roll], edit rng: Rng) {
+  most_pieces = layout.pieces.size + rng.between(1, 3)
+  for _ in 0..20 {
+    center = Point { x: rng.between(60, 420), y: rng.between(110, 520) }
+    piece = if rng.chance(0.65) {
+      Piece.round(:bumper, center, rng.between(14, 19))
+    } else {
+      to = Point { x: center.x + rng.between(-16, 16), y: center.y + rng.between(-16, 16) }
+      Piece { kind: :sand, from: center, to, radius: rng.between(22, 28) }
+    }
+
+    is_clear = layout.is_open(center.vector(), F64(piece.radius) + 30.0)
+      and piece.gap_to(layout.cup.vector()) > 50.0
+      and replays.all(rolled => rolled.path.all(place => piece.gap_to(place) > 24.0))
+    if is_clear { layout.pieces.push(piece) }
+    if layout.pieces.size == most_pieces { break }
+  }
+}
+
+// A good hole forgives a shot that's nearly the miss, and has a route that the eye can follow.
+fn appeal(layout: Layout, shot: Shot) -> Int {
+  nudges = [(-1, 0), (1, 0), (-2, 0), (2, 0), (0, -4), (0, 4)]
+  forgiven = nudges.count(((turn, push)) => {
+    nearby = Shot {
+      aim: (shot.aim + turn).clamp(-180, 180),
+      power: (shot.power + push).clamp(1, 100),
+    }
+
+    roll(layout, layout.tee, nearby).ending == :holed
+  })
+
+  knocks = roll(layout, layout.tee, shot).knocks.size
+  forgiven + (if 1 <= knocks <= 3 { 3 } else { 0 })
+}
