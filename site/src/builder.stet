@@ -3,6 +3,7 @@
 import random { Rng }
 import ./design { Brief, Design, replay }
 import ./geometry { Point, Vector }
+import ./hazards
 import ./layout { Layout, Piece }
 import ./outlines { Shape }
 import ./physics { Roll, Shot, roll }
@@ -31,10 +32,20 @@ pub fn build(brief: Brief, edit rng: Rng) -> Design? {
 
 fn draft(brief: Brief, edit rng: Rng) -> Layout? {
   var layout = empty_green(edit rng)
-  if not layout.is_open(layout.tee.vector(), tee_room) { return none }
+  if brief.block is some(block) {
+    layout.pieces = hazards.earthworks(layout, block.habit, edit rng)
+    layout = try hazards.trap(layout, block.habit, block.favorite, edit rng)
+  }
 
+  if not layout.is_open(layout.tee.vector(), tee_room) { return none }
   layout = try routing.route(layout, brief.miss.shot, edit rng)
-  decorate(edit layout, [replay(layout, brief.miss)], edit rng)
+  if brief.block?.habit == some(:goes_straight) {
+    layout = try hazards.add_windmill(layout, edit rng)
+  }
+
+  var replays: List<Roll> = [replay(layout, brief.miss)]
+  if brief.block is some(block) { replays.push(replay(layout, block.favorite)) }
+  decorate(edit layout, replays, edit rng)
   layout
 }
 
