@@ -1,0 +1,88 @@
+// Studies the stroke log, and decides what the next hole will be.
+import random
+import ./builder
+import ./design { Block, Brief, Design, Plan }
+import ./habits { Habit, recent }
+import ./stroke { Stroke }
+
+const most_misses_tried = 4
+const most_favorites_tried = 2
+
+// Whether everything that a plan says about the player is in the log. A tailored hole blocks a
+// favorite habit of the latest strokes, and may only go without a block if there's no such habit.
+pub spec fn is_honest(plan: Plan, log: [Stroke]) -> Bool {
+  :tailored(brief) = plan else return true
+  log.has(brief.miss) and match brief.block {
+    some(block) => cites_truly(block, recent(log))
+    none => every habit: Habit { habit.count_in(recent(log)) < 2 }
+  }
+}
+
+spec fn cites_truly(block: Block, studied: [Stroke]) -> Bool {
+  block.studied == studied.size
+    and block.evidence == studied.filter(stroke => block.habit.shows_in(stroke))
+    and block.evidence.size >= 2
+    and block.evidence.has(block.favorite)
+    and every other: Habit { other.count_in(studied) <= block.evidence.size }
+}
+
+// `spent` has the misses that earlier holes were built for, since each gets only one.
+pub fn design_hole(number: Int, log: [Stroke], spent: [Stroke]) -> Design {
+  claim is_honest(result.plan, log)
+  claim result.plan != :opening
+  claim if result.plan is :tailored(brief) { not spent.has(brief.miss) }
+  claim (result.plan == :plain(:no_miss)) == log.all(it => it.ending == :holed or spent.has(it))
+
+  studied = recent(log)
+  habit = habits.favorite(studied)
+  misses = promising_misses(log, spent, habit)
+  if misses.is_empty() { return Design.plain(number, :no_miss) }
+
+  var rng = random.new(seed(number, studied))
+  for miss in misses[..min(misses.size, most_misses_tried)] {
+    for block in possible_blocks(studied, habit, miss) {
+      if builder.build(Brief { miss, block }, edit rng) is some(design) { return design }
+    }
+  }
+
+  Design.plain(number, :failed)
+}
+
+// The last hole's misses come first. Among those, the best is a firm one that's free of the habit.
+fn promising_misses(log: [Stroke], spent: [Stroke], habit: Habit?) -> List<Stroke> {
+  log
+    .filter(stroke => stroke.is_miss() and not spent.has(stroke))
+    .sorted_by(
+      stroke => (
+        -stroke.hole,
+        habit is some(it) and it.shows_in(stroke),
+        -min(stroke.shot.power, 40),
+      )
+    )
+}
+
+// The favorite shots that are least like the miss are the easiest to trap.
+fn possible_blocks(studied: [Stroke], favorite_habit: Habit?, miss: Stroke) -> List<Block?> {
+  habit = favorite_habit else return [none]
+  evidence = studied.filter(stroke => habit.shows_in(stroke))
+  favorites = evidence
+    .filter(stroke => stroke.shot != miss.shot)
+    .sorted_by(stroke => -min((stroke.shot.aim - miss.shot.aim).abs(), 30) - stroke.shot.power)
+
+  favorites[..min(favorites.size, most_favorites_tried)].map(favorite => some(Block {
+    habit,
+    studied: studied.size,
+    evidence,
+    favorite,
+  }))
+}
+
+// The strokes themselves are the only source of chance, so the same play builds the same course.
+fn seed(number: Int, strokes: [Stroke]) -> Int {
+  var hash = number
+  for stroke in strokes {
+    hash = (hash *% 31 +% stroke.shot.aim) *% 31 +% stroke.shot.power
+  }
+
+  hash
+}
