@@ -1,0 +1,24 @@
+// One hole of the round, and how it has been played.
+import json { Json }
+import ./design { Design }
+import ./geometry { Point }
+import ./stroke { Stroke }
+
+// After this many strokes, the ball is picked up for one more.
+pub const most_strokes = 8
+
+pub data Hole is Json { number: Int, design: Design, strokes: List<Stroke> = [] }
+
+pub fn Hole.is_holed(self) -> Bool { @strokes.last()?.ending == some(:holed) }
+
+pub fn Hole.is_finished(self) -> Bool { @is_holed() or @strokes.size >= most_strokes }
+
+pub fn Hole.is_picked_up(self) -> Bool { @is_finished() and not @is_holed() }
+
+pub fn Hole.score(self) -> Int {
+  @strokes.size + (if @is_picked_up() { 1 } else { 0 })
+}
+
+pub fn Hole.over_par(self) -> Int { @score() - @design.par() }
+
+pub fn Hole.ball(self) -> Point { @strokes.last()?.rest else @design.layout.tee }

@@ -1,0 +1,64 @@
+// The round: every hole so far, of which only the last can still be played.
+import json { Json }
+import ./design { Design }
+import ./greenskeeper { design_hole, is_honest }
+import ./hole { Hole, most_strokes }
+import ./physics { Shot }
+import ./stroke { Stroke }
+
+pub type Round { pub readonly holes: List<Hole> }
+  claim @holes.size > 0
+  claim every i, hole in @holes { hole.number == i + 1 and hole.strokes.size <= most_strokes }
+  claim every i in 0..@holes.size - 1 { @holes[i].is_finished() }
+  // No hole is ever removed or redesigned, and a finished one keeps its strokes and so its score.
+  claim every method {
+    @holes.size >= (old @holes).size and every i, hole in old @holes {
+      @holes[i].design == hole.design and (if hole.is_finished() { @holes[i] == hole })
+    }
+  }
+  // A new hole only cites what was already in the log.
+  claim every method {
+    every i in (old @holes).size..@holes.size { is_honest(@holes[i].design.plan, (old self).log()) }
+  }
+
+pub Round is Json
+
+pub fn Round.new() -> Round {
+  Round { holes: [Hole { number: 1, design: Design.opening() }] }
+}
+
+pub fn Round.current(self) -> read Hole { @holes[@holes.size - 1] }
+
+// Every stroke of the round, in order.
+pub fn Round.log(self) -> List<Stroke> { @holes.flat_map(hole => hole.strokes) }
+
+// Plays a shot from where the ball lies. This is none if the hole is finished.
+pub fn Round.play(edit self, shot: Shot) -> Stroke? {
+  claim (result is none) == (old self).current().is_finished()
+  claim @holes.size == (old @holes).size
+  claim if result is some(stroke) {
+    stroke.shot == shot
+      and stroke.from == (old self).current().ball()
+      and @current().strokes == (old self).current().strokes + [stroke]
+  }
+
+  edit hole = @holes[@holes.size - 1]
+  if hole.is_finished() { return none }
+
+  stroke = Stroke.played(hole.design.layout, hole.number, hole.strokes.size + 1, hole.ball(), shot)
+  hole.strokes.push(stroke)
+  stroke
+}
+
+// Adds the next hole, if the last one is finished.
+pub fn Round.walk_on(edit self) {
+  // The round never ends.
+  claim not @current().is_finished()
+  claim @holes.size == (old @holes).size + (if (old self).current().is_finished() { 1 } else { 0 })
+
+  if not @current().is_finished() { return }
+
+  number = @holes.size + 1
+  spent = @holes.filter_map(hole => hole.design.brief()?.miss)
+  @holes.push(Hole { number, design: design_hole(number, @log(), spent) })
+}

@@ -1,0 +1,69 @@
+import ./golfers { Style }
+import ./habits { Habit }
+import ./samples { at }
+
+fn tap() -> Shot { Shot { aim: 0, power: 2 } }
+
+test "each stroke is played from where the last one stopped" {
+  var round = Round()
+  _ = round.play(Shot { aim: 0, power: 10 })
+  _ = round.play(Shot { aim: 90, power: 5 })
+  expect round.log().map(it => (it.hole, it.number, it.from))
+    == [(1, 1, at(240, 620)), (1, 2, at(240, 519))]
+  expect round.current().score() == 2
+}
+
+test "nobody walks on from a hole that isn't finished" {
+  var round = Round()
+  _ = round.play(tap())
+  round.walk_on()
+  expect round.holes.size == 1
+}
+
+test "after eight strokes the ball is picked up, and the hole scores nine" {
+  var round = Round()
+  for _ in 0..8 { expect round.play(tap()) is not none }
+  expect round.play(tap()) is none
+  expect round.current().is_picked_up() and round.current().score() == 9
+  expect round.current().over_par() == 6
+}
+
+test "playing the chosen miss aces every tailored hole" {
+  var round = each(Style.all).play(3)
+  while round.current().design.brief() is some(brief) {
+    _ = round.play(brief.miss.shot)
+    expect round.current().is_holed() and round.current().score() == 1
+    round.walk_on()
+  }
+
+  expect round.holes.size > 4
+}
+
+// No claim says that building ever succeeds, so this does.
+test "at least nine holes in ten are tailored, however someone plays" {
+  round = each(Style.all).play(30)
+  expect round.holes.count(hole => hole.design.plan is :tailored(_)) >= 27
+}
+
+test "each golfer's own habit is the one that's blocked most" {
+  (style, habit) = each(
+    (Style.slugger, Habit.hits_hard),
+    (Style.timid, Habit.falls_short),
+    (Style.steady, Habit.goes_straight),
+    (Style.lefty, Habit.banks_left),
+    (Style.righty, Habit.banks_right),
+  )
+  blocked = style.play(20).holes.filter_map(hole => hole.design.brief()?.block?.habit)
+  expect Habit.all.max_by(it => blocked.count(other => other == it)) == habit
+}
+
+test "any shots at all make a round that's saved and read back unchanged" (shots: List<Shot>) {
+  var round = Round()
+  for shot in shots {
+    _ = round.play(shot)
+    round.walk_on()
+  }
+
+  expect round.log().map(it => it.shot) == shots
+  expect json.try_decode<Round>(json.encode(round)) == round
+}
