@@ -1,0 +1,34 @@
+// The sliders and the button, for a shot that has to be exact.
+import ./aiming
+import ./game
+import ./words
+
+pub view Controls() {
+  <section class="controls" aria-label="Your shot">
+    <label>
+      <span>"Aim " <b id="aim">{words.aim(aiming.shot.aim)}</b></span>
+      <input
+        type="range"
+        aria-label="Aim"
+        aria-valuetext={words.aim(aiming.shot.aim)}
+        min="-180"
+        max="180"
+        value={aiming.shot.aim}
+        on.input={aiming.set_aim(value)}
+      />
+    </label>
+    <label>
+      <span>"Power " <b id="power">"{aiming.shot.power}%"</b></span>
+      <input
+        type="range"
+        aria-label="Power"
+        min="1"
+        max="100"
+        value={aiming.shot.power}
+        on.input={aiming.set_power(value)}
+      />
+    </label>
+    // It's never really disabled, since that would lose the keyboard's focus after each stroke.
+    <button id="putt" aria-disabled={not game.can_putt} on.click={aiming.putt()}>"Putt"</button>
+  </section>
+}

@@ -1,0 +1,56 @@
+// The saved round, and the ball that's rolling in it.
+import storage
+import ./geometry { Vector }
+import ./hole { Hole }
+import ./physics { Ending, Shot, roll }
+import ./playback { play_back }
+import ./round { Round }
+import ./stroke { Stroke }
+
+live saved = storage.slot("round", Round(), on.outside_change: forget_rolling())
+
+// A stroke is saved as it's struck, so a reload can't take it back. Until its ball has stopped,
+// it's kept here and left out of what's shown.
+var rolling: Stroke? = none
+var rolling_place = Vector {}
+
+// This is set for a moment while the ball disappears into the cup or the water.
+pub var sinking: Ending? = none
+
+pub live holes = without_stroke(@saved.value.holes, @rolling)
+pub live current = @holes[@holes.size - 1]
+pub live ball = if @rolling is none { @current.ball().vector() } else { @rolling_place }
+pub live is_rolling = @rolling is not none
+pub live can_putt = not @is_rolling and not @current.is_finished()
+
+fn without_stroke(take all: List<Hole>, hidden: Stroke?) -> List<Hole> {
+  if hidden is some(stroke) and edit all.get(stroke.hole - 1) is some(hole) {
+    hole.strokes.truncate(stroke.number - 1)
+  }
+
+  all
+}
+
+pub action putt(shot: Shot) {
+  skip if running
+
+  stroke = @saved.change(round => round.play(shot)) else return
+  rolled = roll(@saved.value.holes[stroke.hole - 1].design.layout, stroke.from, shot)
+  @rolling = stroke
+  @rolling_place = stroke.from.vector()
+  await play_back(rolled, (_, step) => @rolling_place = rolled.path[step])
+
+  if rolled.ending is :holed | :water {
+    @sinking = rolled.ending
+    if rolled.ending == :holed { @rolling_place = @current.design.layout.cup.vector() }
+    await sleep(600ms)
+  }
+
+  (@rolling, @sinking) = (none, none)
+}
+
+// Another tab has played on, so what's rolling here is out of date.
+fn forget_rolling() {
+  putt.stop()
+  (@rolling, @sinking) = (none, none)
+}

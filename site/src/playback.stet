@@ -1,0 +1,18 @@
+// Plays a roll back in real time.
+import ./physics { Roll, steps_per_second }
+
+// Calls `show` on each frame, with the steps that were reached before it and by it.
+pub fn play_back(rolled: Roll, show: fn(Int, Int)) {
+  last_step = rolled.path.size - 1
+  var step = 0, seconds = 0.0, last_frame = await Window.next_frame()
+  while step < last_step {
+    now = await Window.next_frame()
+
+    // A hidden tab gets no frames, so a long gap counts as a short one.
+    seconds += min(now - last_frame, 250.0) / 1000.0
+    last_frame = now
+    reached = (seconds * F64(steps_per_second)).to_int_clamped(0, last_step)
+    show(step, reached)
+    step = reached
+  }
+}

@@ -1,0 +1,52 @@
+// How shots, strokes and scores are put into words.
+import ./hole { Hole, most_strokes }
+import ./physics { Ending, Shot }
+import ./stroke { Stroke }
+
+pub fn aim(degrees: Int) -> Text {
+  match degrees {
+    0 => "straight up"
+    180 | -180 => "straight back"
+    else => "{degrees.abs()}° {if degrees < 0 { "left" } else { "right" }}"
+  }
+}
+
+pub fn shot(shot: Shot) -> Text { "{aim(shot.aim)} at {shot.power}%" }
+
+pub fn stroke_name(stroke: Stroke) -> Text { "hole {stroke.hole}, stroke {stroke.number}" }
+
+pub table ending(kind: Ending) -> Str {
+  :holed => "In the cup"
+  :green => "On the green"
+  :sand  => "In the sand"
+  :water => "In the water"
+}
+
+pub fn to_par(over: Int) -> Text {
+  if over == 0 { "Even" } else if over > 0 { "+{over}" } else { "−{-over}" }
+}
+
+pub fn verdict(hole: Hole) -> Text {
+  if hole.is_picked_up() { return "Picked up" }
+  if hole.score() == 1 { return "Hole in one" }
+  match hole.over_par() {
+    -1 => "Birdie"
+    0 => "Par"
+    1 => "Bogey"
+    2 => "Double bogey"
+    else => "{hole.over_par()} over par"
+  }
+}
+
+// What to tell a player whose ball is still.
+pub fn situation(hole: Hole) -> Text {
+  if hole.is_finished() { return "{verdict(hole)}. The greenskeeper is taking notes…" }
+
+  last = hole.strokes.last() else return "Drag back from anywhere on the green, and let go."
+  next = if last.number + 1 == most_strokes { "Last stroke." } else { "Stroke {last.number + 1}." }
+  match last.ending {
+    :water => "Splash. The ball goes back to where it was. {next}"
+    :sand => "In the sand, so hit it harder. {next}"
+    else => next
+  }
+}
