@@ -1,15 +1,67 @@
-// The shot that the player is lining up.
+// The shot that the player is lining up, by dragging or with the sliders and keys.
 import ./game
+import ./geometry { Vector }
+import ./layout { plot_width }
 import ./physics { Aim, Power, Shot }
+import ./slingshot { Pull }
 
-const resting_shot = Shot { aim: 0, power: 40 }
+data Drag { pointer: Int, pull: Pull }
 
-pub var shot = resting_shot
+var dialed = Shot { aim: 0, power: 40 }
+var drag: Drag? = none
 
-pub fn set_aim(aim: Aim) { @shot.aim = aim }
+pub live pull = @drag?.pull
+pub live shot = @pull?.shot() else @dialed
 
-pub fn set_power(power: Power) { @shot.power = power }
+// While a pull is slack, letting go won't putt.
+pub live is_armed = game.can_putt and (@pull is none or @pull?.shot() is not none)
+
+pub fn set_aim(aim: Aim) { @dialed.aim = aim }
+
+pub fn set_power(power: Power) { @dialed.power = power }
+
+pub fn turn(degrees: Int) { set_aim((@dialed.aim + degrees + 179).floor_mod(360) - 179) }
+
+pub fn add_power(points: Int) { set_power((@dialed.power + points).clamp(1, 100)) }
 
 pub fn putt() {
-  if game.can_putt { game.putt(@shot) }
+  @dialed = @shot
+  @drag = none
+  if game.can_putt { game.putt(@dialed) }
+}
+
+pub fn press(event: PointerEvent) {
+  if event.button != 0 or @drag is not none or not game.can_putt { return }
+  @drag = Drag { pointer: event.id, pull: Pull { from: place_of(event), to: place_of(event) } }
+}
+
+pub fn move(event: PointerEvent) {
+  if edit @drag is some(held) and held.pointer == event.id { held.pull.to = place_of(event) }
+}
+
+pub fn release(event: PointerEvent) {
+  if @drag?.pointer != some(event.id) { return }
+  if @is_armed { putt() } else { cancel() }
+}
+
+pub fn cancel() { @drag = none }
+
+// The event gives pixels on the screen, and the hole may be drawn at any size.
+fn place_of(event: PointerEvent) -> Vector {
+  Vector { x: event.x, y: event.y } * (F64(plot_width) / event.width)
+}
+
+// A button that's let go in another window is never reported.
+task drop_on_blur {
+  loop {
+    await Window.wait_for(["blur"])
+    cancel()
+  }
+}
+
+// A pull belongs to the ball that it was started for, which another tab may have played.
+task drop_when_ball_moves {
+  restart on game.current
+
+  cancel()
 }

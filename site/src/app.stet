@@ -3,10 +3,11 @@ import ./controls { Controls }
 import ./course { Course }
 import ./game
 import ./green { Textures }
+import ./keys
 import ./words
 
 view Page() {
-  <main class="club light">
+  <main class="club light" on.keydown={keys.press(event)}>
     <header><h1>"The Round That Never Ends"</h1></header>
     <Course/>
     <p class="caption" role="status">

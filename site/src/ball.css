@@ -8,5 +8,8 @@
 .arrow { fill: none; stroke-width: 4; stroke-linecap: round; stroke-linejoin: round }
 .shaft { stroke-dasharray: 0 9 }
 
+.band { fill: none; stroke: #fff; stroke-width: 2; opacity: 0.6 }
+.grip { fill: #fff }
+
 @keyframes sink { to { scale: 0.4; opacity: 0 } }
 @keyframes spread { from { scale: 0.2 } to { opacity: 0 } }

@@ -4,7 +4,7 @@ import ./game
 import ./words
 
 pub view Controls() {
-  <section class="controls" aria-label="Your shot">
+  <section class="controls dark" aria-label="Your shot">
     <label>
       <span>"Aim " <b id="aim">{words.aim(aiming.shot.aim)}</b></span>
       <input
@@ -15,6 +15,7 @@ pub view Controls() {
         max="180"
         value={aiming.shot.aim}
         on.input={aiming.set_aim(value)}
+        on.keydown={press_on_slider(event)}
       />
     </label>
     <label>
@@ -26,9 +27,16 @@ pub view Controls() {
         max="100"
         value={aiming.shot.power}
         on.input={aiming.set_power(value)}
+        on.keydown={press_on_slider(event)}
       />
     </label>
     // It's never really disabled, since that would lose the keyboard's focus after each stroke.
     <button id="putt" aria-disabled={not game.can_putt} on.click={aiming.putt()}>"Putt"</button>
   </section>
+}
+
+// A slider keeps the arrow keys for itself.
+fn press_on_slider(event: KeyEvent) {
+  if event.key.starts_with("Arrow") { event.stop_propagation() }
+  if event.key is "Enter" | " " { aiming.putt() }
 }

@@ -1,6 +1,6 @@
 // The map of the whole course.
 import ./aiming
-import ./ball { Arrow, Ball }
+import ./ball { Arrow, Ball, Band }
 import ./game
 import ./green { Flag, Green }
 import ./hole { Hole }
@@ -19,10 +19,15 @@ view Plot(hole: Hole) {
       viewBox="0 0 {plot_width} {plot_height}"
       role="img"
       aria-label="Hole {hole.number}"
+      on.pointerdown={aiming.press(event)}
+      on.pointermove={aiming.move(event)}
+      on.pointerup={aiming.release(event)}
+      on.pointercancel={aiming.cancel()}
     >
       <Green layout={hole.design.layout} number={hole.number}/>
       <Flag layout={hole.design.layout} number={hole.number}/>
-      if game.can_putt { <Arrow place={game.ball} shot={aiming.shot}/> }
+      if aiming.pull is some(pull) { <Band pull={pull}/> }
+      if aiming.is_armed { <Arrow place={game.ball} shot={aiming.shot}/> }
       if not hole.is_finished() { <Ball place={game.ball} sinking={game.sinking}/> }
     </svg>
   </section>

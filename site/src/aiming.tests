@@ -1,0 +1,85 @@
+import test_tabs { BrowserTab, css, open_tab, role, wait }
+import ./player { ball, caption, line_up }
+
+with test_tabs
+
+const on_the_tee = "translate(240.0 620.0)"
+
+fn green() -> Text { role(:img, "Hole 1") }
+
+// Pulls straight back by 40, which is 20% after the slack.
+fn pull_back(tab: BrowserTab) {
+  tab.point_at(green(), 300.0, 400.0)
+  tab.pointer_down()
+  tab.point_at(green(), 300.0, 440.0)
+}
+
+test "dragging back from anywhere shows the shot, and letting go plays it" {
+  tab = open_tab("/")
+  pull_back(tab)
+  expect tab.texts(css(".controls b")) == ["straight up", "20%"]
+  tab.pointer_up()
+  wait(3s)
+  expect ball(tab) == "translate(240.0 419.0)"
+}
+
+test "a drag is called off by going back to its start, or by Escape" {
+  tab = open_tab("/")
+  pull_back(tab)
+  expect tab.count(css(".arrow")) == 1
+  tab.point_at(green(), 302.0, 403.0)
+  expect tab.count(css(".arrow")) == 0
+  tab.pointer_up()
+
+  pull_back(tab)
+  tab.press("escape")
+  tab.pointer_up()
+  wait(3s)
+  expect ball(tab) == on_the_tee
+}
+
+test "an interrupted touch isn't a stroke, and a second finger is ignored" {
+  tab = open_tab("/")
+  tab.finger_down(green(), 300.0, 400.0)
+  tab.finger_move(green(), 300.0, 480.0)
+  tab.cancel_touch()
+  wait(3s)
+  expect ball(tab) == on_the_tee
+
+  tab.finger_down(green(), 300.0, 400.0)
+  tab.finger_move(green(), 300.0, 440.0)
+  tab.finger_down(green(), 150.0, 200.0, finger: 2)
+  tab.finger_move(green(), 100.0, 300.0, finger: 2)
+  tab.finger_up(finger: 2)
+  tab.finger_up()
+  wait(3s)
+  expect ball(tab) == "translate(240.0 419.0)"
+}
+
+test "a drag that starts while the ball rolls isn't a second stroke" {
+  tab = open_tab("/")
+  pull_back(tab)
+  tab.pointer_up()
+  pull_back(tab)
+  wait(3s)
+  tab.pointer_up()
+  wait(3s)
+  expect caption(tab) == "Stroke 2."
+}
+
+test "the arrow keys line up a shot, and Space plays it" {
+  tab = open_tab("/")
+  for key in ["shift+left", "right", "shift+down", "shift+down", "up"] { tab.press(key) }
+  expect tab.texts(css(".controls b")) == ["9° left", "21%"]
+  tab.press("space")
+  wait(3s)
+  expect ball(tab) == "translate(207.0 411.0)"
+}
+
+test "the aim goes right round, and the power stops at its ends" {
+  tab = open_tab("/")
+  line_up(tab, 175, 95)
+  tab.press_in("Putt", "shift+right")
+  tab.press("shift+up")
+  expect tab.texts(css(".controls b")) == ["175° left", "100%"]
+}
