@@ -1,34 +1,70 @@
-// The map of the whole course.
-import ./aiming
-import ./ball { Arrow, Ball, Band }
+// The map of the whole course. The newest hole is at the top, so the round walks up the page.
+import icons { Icon }
+import page
 import ./game
-import ./green { Flag, Green }
-import ./hole { Hole }
-import ./layout { plot_height, plot_width }
+import ./plot { Plot }
+
+const walk_milliseconds = 1000.0
+
+var is_looking_back = false
 
 pub view Course() {
-  <div class="course" id="course">
-    <Plot hole={game.current}/>
+  var shown_holes = game.holes.size
+
+  task follow_the_round {
+    restart on game.holes.size
+
+    if game.holes.size > @shown_holes { walk_up() }
+    @shown_holes = game.holes.size
+  }
+
+  task watch_the_ball {
+    run while game.is_rolling
+
+    return_to_ball()
+  }
+
+  <div
+    class="course"
+    id="course"
+    tabindex="0"
+    role="region"
+    aria-label="The course"
+    on.scroll={@is_looking_back = event.top > 300}
+  >
+    for hole in game.holes.reversed() key hole.number row_height 800 { <Plot hole={hole}/> }
   </div>
+  if @is_looking_back and not walk_up.running {
+    <button class="return" on.click={return_to_ball()}>
+      <Icon name={icons.arrow_up}/>
+      "Back to hole {game.current.number}"
+    </button>
+  }
 }
 
-view Plot(hole: Hole) {
-  <section class="plot" id="hole-{hole.number}">
-    <svg
-      class="links"
-      viewBox="0 0 {plot_width} {plot_height}"
-      role="img"
-      aria-label="Hole {hole.number}"
-      on.pointerdown={aiming.press(event)}
-      on.pointermove={aiming.move(event)}
-      on.pointerup={aiming.release(event)}
-      on.pointercancel={aiming.cancel()}
-    >
-      <Green layout={hole.design.layout} number={hole.number}/>
-      <Flag layout={hole.design.layout} number={hole.number}/>
-      if aiming.pull is some(pull) { <Band pull={pull}/> }
-      if aiming.is_armed { <Arrow place={game.ball} shot={aiming.shot}/> }
-      if not hole.is_finished() { <Ball place={game.ball} sinking={game.sinking}/> }
-    </svg>
-  </section>
+pub fn return_to_ball() {
+  walk_up.stop()
+  Window.scroll("course", 0, 0)
+  @is_looking_back = false
+}
+
+// Starts from the hole that has just been played, and glides up to the new one.
+action walk_up() {
+  restart if running
+
+  Window.scroll("course", 0, 0)
+  await next_draw()
+  if Window.matches_media("(prefers-reduced-motion: reduce)") { return }
+
+  distance = page.rect("#hole-{game.current.number}")?.height else return
+  Window.scroll("course", 0, distance.to_int_clamped())
+  start = await Window.next_frame()
+  var progress = 0.0
+  while progress < 1.0 {
+    progress = min((await Window.next_frame() - start) / walk_milliseconds, 1.0)
+    eased = progress * progress * (3.0 - 2.0 * progress)
+    Window.scroll("course", 0, (distance * (1.0 - eased)).to_int_clamped())
+  }
+
+  @is_looking_back = false
 }

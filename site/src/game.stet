@@ -54,3 +54,18 @@ fn forget_rolling() {
   putt.stop()
   (@rolling, @sinking) = (none, none)
 }
+
+task walk_on {
+  run while @current.is_finished()
+
+  await sleep(1800ms)
+  unveil()
+  @saved.change(round => round.walk_on())
+}
+
+// This runs for as long as a new hole takes to appear.
+pub action unveil() {
+  restart if running
+
+  await sleep(2200ms)
+}

@@ -42,6 +42,15 @@
 .cloth { fill: var(--red); animation: flutter 1.7s ease-in-out infinite alternate }
 .cloth text { fill: #fff; font: 700 13px var(--font-sans); text-anchor: middle }
 
+/* A new hole is laid in order: the rails, the turf, and then what stands on it. */
+.new .rail, .new .rail-edge { stroke-dasharray: 1; animation: lay 1s 200ms ease-in-out backwards }
+.new .turf, .new .rail-shadow { animation: appear 500ms 900ms backwards }
+.new .ground { animation: appear 500ms 1300ms backwards }
+.new .fittings { animation: land 450ms 1600ms ease-out backwards }
+
+@keyframes lay { from { stroke-dashoffset: 1 } }
+@keyframes appear { from { opacity: 0 } }
+@keyframes land { from { opacity: 0; translate: 0 -30px } }
 @keyframes run { to { opacity: 0.25 } }
 @keyframes turn { to { rotate: 360deg } }
 @keyframes flutter { to { transform: skewY(6deg) scaleX(0.94) } }

@@ -24,36 +24,38 @@ pub view Textures() {
   </svg>
 }
 
-pub view Green(layout: Layout, number: Int) {
+pub view Green(layout: Layout, number: Int, is_new: Bool) {
   live outline = closed_path(layout.outline)
 
-  <clipPath id="green-{number}"><path d={@outline}/></clipPath>
-  <path class="rail-shadow" d={@outline}/>
-  <path class="rail-edge" d={@outline} pathLength="1"/>
-  <path class="rail" d={@outline} pathLength="1"/>
-  <g class="turf" clip-path="url(#green-{number})">
-    <path class="felt" d={@outline}/>
-    <path fill="url(#stripes)" d={@outline}/>
-    <Ground pieces={layout.pieces.filter(it => it.kind == :sand)} kind={:sand}/>
-    <Ground pieces={layout.pieces.filter(it => it.kind == :water)} kind={:water}/>
-    <path class="rail-shade" d={@outline}/>
-  </g>
-  <g class="fittings">
-    <circle class="tee" cx={layout.tee.x} cy={layout.tee.y} r="15"/>
-    <g class="cup" transform={move_to(layout.cup.vector())}>
-      <circle class="fringe" r="30"/>
-      <circle class="rim" r={cup_radius + 1.0}/>
-      <circle class="depth" cy="1.5" r={cup_radius - 2.0}/>
+  <g class="green" class.new={is_new}>
+    <clipPath id="green-{number}"><path d={@outline}/></clipPath>
+    <path class="rail-shadow" d={@outline}/>
+    <path class="rail-edge" d={@outline} pathLength="1"/>
+    <path class="rail" d={@outline} pathLength="1"/>
+    <g class="turf" clip-path="url(#green-{number})">
+      <path class="felt" d={@outline}/>
+      <path fill="url(#stripes)" d={@outline}/>
+      <Ground pieces={layout.pieces.filter(it => it.kind == :sand)} kind={:sand}/>
+      <Ground pieces={layout.pieces.filter(it => it.kind == :water)} kind={:water}/>
+      <path class="rail-shade" d={@outline}/>
     </g>
-    for i, piece in layout.pieces key i {
-      match piece.kind {
-        :belt => <Belt piece={piece}/>
-        :plank => <Plank piece={piece}/>
-        :bumper => <Bumper piece={piece}/>
-        :windmill => <Windmill piece={piece}/>
-        :sand | :water => {}
+    <g class="fittings">
+      <circle class="tee" cx={layout.tee.x} cy={layout.tee.y} r="15"/>
+      <g class="cup" transform={move_to(layout.cup.vector())}>
+        <circle class="fringe" r="30"/>
+        <circle class="rim" r={cup_radius + 1.0}/>
+        <circle class="depth" cy="1.5" r={cup_radius - 2.0}/>
+      </g>
+      for i, piece in layout.pieces key i {
+        match piece.kind {
+          :belt => <Belt piece={piece}/>
+          :plank => <Plank piece={piece}/>
+          :bumper => <Bumper piece={piece}/>
+          :windmill => <Windmill piece={piece}/>
+          :sand | :water => {}
+        }
       }
-    }
+    </g>
   </g>
 }
 

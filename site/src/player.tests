@@ -1,5 +1,7 @@
 // What a person does at the page, for the page tests to share.
-import test_tabs { BrowserTab, css, wait }
+import json
+import test_tabs { BrowserTab, css, open_blank_tab, wait }
+import ./round { Round }
 
 pub fn line_up(tab: BrowserTab, aim: Int, power: Int) {
   tab.type("Aim", "{aim}")
@@ -16,3 +18,18 @@ pub fn putt(tab: BrowserTab, aim: Int, power: Int) {
 }
 
 pub fn ball(tab: BrowserTab) -> Text? { tab.attribute(css(".ball.yours"), "transform") }
+
+// Opens the page partway through a round.
+pub fn resume(round: Round) -> BrowserTab {
+  tab = open_blank_tab()
+  tab.store(:local, "round", json.encode(round))
+  tab.visit("/")
+  tab
+}
+
+// Makes par by leaving it short twice, and stops as the ball drops.
+pub fn play_first_hole(tab: BrowserTab) {
+  putt(tab, -12, 45)
+  putt(tab, 62, 5)
+  putt(tab, 62, 10)
+}

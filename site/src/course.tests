@@ -1,0 +1,87 @@
+import test_tabs { css, open_tab, role, wait }
+import ./golfers { Style }
+import ./player { caption, line_up, play_first_hole, putt, resume }
+
+with test_tabs
+
+test "a finished hole stays on the map with its score and its strokes, below the next" {
+  tab = open_tab("/")
+  play_first_hole(tab)
+  expect caption(tab) == "Par. The greenskeeper is taking notes…"
+  expect tab.count(css(".plot")) == 1
+
+  wait(5s)
+  expect tab.texts(css(".flag text")) == ["2", "1"]
+  expect tab.texts(css("#hole-1 .medal")) == ["3 Par"]
+  expect tab.texts(css("#hole-1 .trail text")) == ["1", "2"]
+  expect tab.attribute(css("#hole-1 .trail g", text: "1"), "transform") == "translate(146.0 177.9)"
+  expect tab.count(css("#hole-2 .ball.yours")) == 1 and tab.count(css("#hole-1 .ball.yours")) == 0
+}
+
+test "the score isn't given away while the ball is still rolling" {
+  tab = open_tab("/")
+  line_up(tab, 22, 80)
+  tab.click("Putt")
+  wait(500ms)
+  expect tab.count(css(".medal")) == 0 and tab.count(css(".trail")) == 0
+  wait(3s)
+  expect tab.texts(css(".medal")) == ["1 Hole in one"]
+}
+
+test "the eighth miss picks the ball up, and the round goes on" {
+  tab = open_tab("/")
+  for _ in 0..7 { putt(tab, 0, 1) }
+  expect caption(tab) == "Last stroke."
+  putt(tab, 0, 1)
+  wait(5s)
+  expect tab.texts(css(".medal")) == ["9 Picked up"] and tab.count(css(".plot")) == 2
+}
+
+test "a reload between two holes still builds just one more" {
+  tab = open_tab("/")
+  play_first_hole(tab)
+  tab.reload()
+  wait(20s)
+  expect tab.texts(css(".flag text")) == ["2", "1"]
+}
+
+test "two tabs that putt at once, and both walk on, share one round" {
+  (first, second) = (open_tab("/"), open_tab("/"))
+  line_up(first, -12, 45)
+  line_up(second, 62, 5)
+  first.click("Putt")
+  wait(100ms)
+  second.click("Putt")
+  wait(3s)
+  putt(first, 62, 10)
+  wait(20s)
+  for tab in [first, second] {
+    expect tab.texts(css(".medal")) == ["3 Par"] and tab.texts(css(".flag text")) == ["2", "1"]
+  }
+}
+
+test "an old hole can be scrolled back to, but not played" {
+  tab = resume(Style.steady.play(12))
+  before = tab.stored(:local, "round")
+  tab.scroll_by(css("#course"), 0.0, 800.0)
+  wait(1s)
+  tab.point_at(role(:img, "Hole 12"), 240.0, 300.0)
+  tab.pointer_down()
+  tab.point_at(role(:img, "Hole 12"), 240.0, 400.0)
+  tab.pointer_up()
+  wait(1s)
+  expect tab.stored(:local, "round") == before
+
+  tab.click("Back to hole 13")
+  wait(1s)
+  expect tab.bounding_box(css("#hole-13")).y == 0.0 and not tab.is_visible("Back to hole 13")
+}
+
+test "the map walks up to a new hole" {
+  tab = open_tab("/")
+  putt(tab, 22, 80)
+  wait(2200ms)
+  expect -790.0 < tab.bounding_box(css("#hole-2")).y < -10.0
+  wait(2s)
+  expect tab.bounding_box(css("#hole-2")).y == 0.0
+}

@@ -1,0 +1,35 @@
+.plot { position: relative; display: flex; justify-content: center; overflow: clip }
+
+.links { position: relative; flex: none; width: min(100cqh * 480 / 760, 100cqw) }
+.links > svg { display: block; width: 100%; overflow: visible; user-select: none }
+.open > svg { touch-action: none; cursor: crosshair }
+
+.trail path { fill: none; stroke: #fff; stroke-width: 2; stroke-dasharray: 5 6; stroke-linejoin: round; opacity: 0.45 }
+.trail circle { fill: #ffffffd0 }
+.trail text { fill: var(--club); font: 700 9px var(--font-sans); text-anchor: middle }
+
+.medal {
+  position: absolute;
+  top: 1.5%;
+  right: 4%;
+  display: flex;
+  gap: 8px;
+  align-items: center;
+  margin: 0;
+  padding: 5px 16px 5px 5px;
+  border-radius: 30px;
+  background: var(--club);
+  color: var(--cream);
+  font: 700 1.15rem var(--font-heading);
+  box-shadow: 2px 4px 0 var(--shadow);
+  rotate: 4deg;
+}
+
+.medal b { display: grid; place-items: center; width: 36px; height: 36px; border-radius: 50%; background: var(--cream); color: var(--club); font-size: 1.4rem }
+.medal.under b { background: var(--gold) }
+.medal.new { animation: stamp 1.5s ease-in-out }
+
+@keyframes stamp {
+  from { scale: 0; translate: -70% 700% }
+  15%, 70% { scale: 1.8; translate: -70% 700% }
+}
