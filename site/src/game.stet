@@ -2,6 +2,7 @@
 import storage
 import ./geometry { Vector }
 import ./hole { Hole }
+import ./layout { Layout }
 import ./physics { Ending, Shot, roll }
 import ./playback { play_back }
 import ./round { Round }
@@ -22,6 +23,8 @@ pub live current = @holes[@holes.size - 1]
 pub live ball = if @rolling is none { @current.ball().vector() } else { @rolling_place }
 pub live is_rolling = @rolling is not none
 pub live can_putt = not @is_rolling and not @current.is_finished()
+
+pub fn layout_of(hole: Int) -> Layout? { @holes.get(hole - 1)?.design.layout }
 
 fn without_stroke(take all: List<Hole>, hidden: Stroke?) -> List<Hole> {
   if hidden is some(stroke) and edit all.get(stroke.hole - 1) is some(hole) {

@@ -1,6 +1,6 @@
-.plot { position: relative; display: flex; justify-content: center; overflow: clip }
+.plot { position: relative; display: flex; flex-direction: row-reverse; gap: 16px; justify-content: center; overflow: clip }
 
-.links { position: relative; flex: none; width: min(100cqh * 480 / 760, 100cqw) }
+.links { position: relative; flex: none; width: min(100cqh * 480 / 760, 100cqw - 350px) }
 .links > svg { display: block; width: 100%; overflow: visible; user-select: none }
 .open > svg { touch-action: none; cursor: crosshair }
 

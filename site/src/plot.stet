@@ -7,6 +7,7 @@ import ./green { Flag, Green }
 import ./hole { Hole }
 import ./layout { Layout, plot_height, plot_width }
 import ./physics { roll }
+import ./sign { Sign }
 import ./stroke { Stroke }
 import ./words
 
@@ -33,6 +34,7 @@ pub view Plot(hole: Hole) {
       </svg>
       if hole.is_finished() { <Medal hole={hole} is_new={@is_current}/> }
     </div>
+    <Sign hole={hole}/>
   </section>
 }
 

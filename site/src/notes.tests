@@ -1,0 +1,33 @@
+import ./golfers { Style }
+import ./layout { Piece, Side }
+
+fn is_canal(hole: Hole, side: Side) -> Bool {
+  hole.design.layout.rails().filter(rail => rail.side == side).all(rail => {
+    hole.design.layout.pieces.any(it => it.kind == :water and it.spine() == rail.line)
+  })
+}
+
+fn spans_the_plot(piece: Piece) -> Bool { piece.from.x == 0 and piece.to.x == 480 }
+
+test "whatever a note says was built is there on the hole" {
+  for hole in each(Style.all).play(12).holes {
+    (note, pieces) = (paragraphs(hole)[0].text, hole.design.layout.pieces)
+    expect note.contains("flooded the left rail") == is_canal(hole, :left)
+    expect note.contains("flooded the right rail") == is_canal(hole, :right)
+    expect note.contains("lake behind the cup")
+      == pieces.any(it => it.kind == :water and spans_the_plot(it))
+    expect note.contains("sand across the green")
+      == pieces.any(it => it.kind == :sand and spans_the_plot(it))
+    expect note.contains("windmill") == pieces.any(it => it.kind == :windmill)
+  }
+}
+
+test "each charge goes with its own remedy" {
+  expect Habit.all.map(habit => "{charge(habit)}: {sentence(habit)}") == [
+    "banked left: I've flooded the left rail",
+    "banked right: I've flooded the right rail",
+    "hit too hard: I've dug a lake behind the cup",
+    "left it short: I've laid sand across the green",
+    "aimed straight at the flag: I've put a windmill in the way",
+  ]
+}

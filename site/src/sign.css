@@ -1,0 +1,33 @@
+.sign {
+  position: relative;
+  display: grid;
+  flex: none;
+  gap: 12px;
+  align-self: center;
+  width: 300px;
+  margin: 28px 0;
+  padding: 22px 20px 14px;
+  border-radius: 4px;
+  background: var(--cream);
+  color: var(--ink);
+  box-shadow: 0 0 0 6px #8a5a36, 6px 10px 0 6px var(--shadow);
+  rotate: -1deg;
+}
+
+header p { color: #77694a; font-size: 0.75rem; font-weight: 700; letter-spacing: 0.1em; text-transform: uppercase }
+h2 { font-size: 1.65rem; line-height: 1.1 }
+.words { font: 1.05rem/1.35 var(--font-heading) }
+
+.exhibit { display: flex; gap: 12px; align-items: center; padding-top: 12px; border-top: 1px dashed #cdbf9b }
+.exhibit .words { font-size: 1rem }
+.favorite { --tone: #c93a2c }
+.miss { --tone: #a36a00 }
+
+.sketch { flex: none; width: 64px }
+.outline { fill: #dfe8c4; stroke: #77694a; stroke-width: 9; stroke-linejoin: round }
+.cup { fill: var(--ink) }
+.route { fill: none; stroke: var(--tone); stroke-width: 13; stroke-linecap: round; stroke-linejoin: round }
+.rest { fill: #fff; stroke: var(--tone); stroke-width: 11 }
+
+footer { display: flex; gap: 8px; align-items: center; justify-content: end; color: #77694a; font: italic 1rem var(--font-heading) }
+.portrait { width: 40px }

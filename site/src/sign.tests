@@ -1,0 +1,50 @@
+import test_tabs { css, open_tab, wait }
+import ./player { play_first_hole, putt }
+
+with test_tabs
+
+test "the note counts the habit, and names the favorite shot and the miss" {
+  tab = open_tab("/")
+  play_first_hole(tab)
+  wait(5s)
+  expect tab.texts(css("#hole-2 .sign header")) == ["Hole 2 · Par 3 Short Shrift"]
+  expect tab.texts(css("#hole-2 .words")) == [
+    "You left it short on 2 of your last 3 strokes, so I've laid sand across the green.",
+    "Your shot from hole 1, stroke 2 now goes in the sand.",
+    "On hole 1, stroke 1, you came up short. From this tee, that very shot drops.",
+  ]
+}
+
+test "the sketches show the cited strokes as they were first played" {
+  tab = open_tab("/")
+  play_first_hole(tab)
+  wait(5s)
+  miss = tab.attribute(css("#hole-2 .miss .route"), "d") else ""
+  favorite = tab.attribute(css("#hole-2 .favorite .route"), "d") else ""
+  expect miss.starts_with("M240.0 620.0L") and miss.ends_with("L146.0 177.9")
+  expect favorite.starts_with("M146.0 178.0L")
+}
+
+test "the miss that the note names is a hole in one" {
+  tab = open_tab("/")
+  play_first_hole(tab)
+  wait(5s)
+  putt(tab, -12, 45)
+  expect tab.texts(css("#hole-2 .medal")) == ["1 Hole in one"]
+}
+
+test "an ace on the first hole gets a plain one, and the note says why" {
+  tab = open_tab("/")
+  putt(tab, 22, 80)
+  wait(5s)
+  expect tab.texts(css("#hole-2 .sign header p")) == ["Hole 2 · Par 2"]
+  expect tab.has_text(css("#hole-2 .words"), "You haven't left me a miss to build on")
+  expect tab.count(css("#hole-2 .exhibit")) == 0
+}
+
+test "eight of the same shot can't be both blocked and perfect, so that hole is plain too" {
+  tab = open_tab("/")
+  for _ in 0..8 { putt(tab, 0, 1) }
+  wait(5s)
+  expect tab.has_text(css("#hole-2 .words"), "nothing that I built passed its replays")
+}
