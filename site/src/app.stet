@@ -4,6 +4,7 @@ import ./course { Course }
 import ./game
 import ./green { Textures }
 import ./keys
+import ./replays
 import ./words
 
 view Page() {
@@ -11,7 +12,7 @@ view Page() {
     <header><h1>"The Round That Never Ends"</h1></header>
     <Course/>
     <p class="caption" role="status">
-      if not game.is_rolling { {words.situation(game.current)} }
+      if not game.is_rolling { {replays.commentary else words.situation(game.current)} }
     </p>
     <Controls/>
     <Textures/>

@@ -1,7 +1,8 @@
-// The player's ball, and the arrow that shows where it's aimed.
-import ./drawing { move_to }
+// The player's ball, what shows where it's aimed, and the ghost ball of a replay.
+import ./drawing { move_to, trail }
 import ./geometry { Vector }
-import ./physics { Ending, Shot, ball_radius }
+import ./notes { Role }
+import ./physics { Ending, Roll, Shot, ball_radius }
 import ./slingshot { Pull, slack }
 
 pub view Ball(place: Vector, sinking: Ending?) {
@@ -35,5 +36,17 @@ pub view Band(pull: Pull) {
     <circle cx={pull.from.x} cy={pull.from.y} r={slack}/>
     <line x1={pull.from.x} y1={pull.from.y} x2={pull.to.x} y2={pull.to.y}/>
     <circle class="grip" cx={pull.to.x} cy={pull.to.y} r="5"/>
+  </g>
+}
+
+pub view Ghost(rolled: Roll, step: Int, role: Role) {
+  live is_sunk = step == rolled.path.size - 1 and rolled.ending is :holed | :water
+
+  <g class="ghost-ball {role.name}" class.sinking={@is_sunk}>
+    <path class="wake" d={trail(rolled, step)}/>
+    <g class="head" transform={move_to(rolled.path[step])}>
+      if @is_sunk { <circle class="ripple {rolled.ending.name}" r="34"/> }
+      <circle class="body" r={ball_radius}/>
+    </g>
   </g>
 }

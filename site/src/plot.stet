@@ -1,12 +1,13 @@
 // One hole on the map, with the strokes that have been played on it.
 import ./aiming
-import ./ball { Arrow, Ball, Band }
+import ./ball { Arrow, Ball, Band, Ghost }
 import ./drawing { move_to, trail }
 import ./game
 import ./green { Flag, Green }
 import ./hole { Hole }
 import ./layout { Layout, plot_height, plot_width }
 import ./physics { roll }
+import ./replays
 import ./sign { Sign }
 import ./stroke { Stroke }
 import ./words
@@ -29,6 +30,7 @@ pub view Plot(hole: Hole) {
       >
         <Green layout={@layout} number={hole.number} is_new={@is_open and game.unveil.running}/>
         for stroke in hole.strokes key stroke.number { <Trail layout={@layout} stroke={stroke}/> }
+        <Replay number={hole.number}/>
         <Flag layout={@layout} number={hole.number}/>
         if @is_open { <Player/> }
       </svg>
@@ -42,6 +44,12 @@ view Player() {
   if aiming.pull is some(pull) { <Band pull={pull}/> }
   if aiming.is_armed { <Arrow place={game.ball} shot={aiming.shot}/> }
   <Ball place={game.ball} sinking={game.sinking}/>
+}
+
+view Replay(number: Int) {
+  if replays.showing is some(shown) and shown.hole == number {
+    <Ghost rolled={shown.rolled} step={replays.step} role={shown.exhibit.role}/>
+  }
 }
 
 // The chalk line of a stroke, with its number where it missed.

@@ -21,7 +21,9 @@ h2 { font-size: 1.65rem; line-height: 1.1 }
 .exhibit { display: flex; gap: 12px; align-items: center; padding-top: 12px; border-top: 1px dashed #cdbf9b }
 .exhibit .words { font-size: 1rem }
 .favorite { --tone: #c93a2c }
-.miss { --tone: #a36a00 }
+.miss { --tone: #946000 }
+button { min-height: 30px; margin-top: 8px; padding: 0 12px 0 9px; border: 1.5px solid; border-radius: 15px; background: none; color: var(--tone); font-size: 0.82rem; font-weight: 700 }
+button:hover { background: #fff }
 
 .sketch { flex: none; width: 64px }
 .outline { fill: #dfe8c4; stroke: #77694a; stroke-width: 9; stroke-linejoin: round }

@@ -1,10 +1,12 @@
 // The sign beside each hole, with the greenskeeper's note.
+import icons { Icon }
 import ./drawing { closed_path, trail }
 import ./game
 import ./hole { Hole }
 import ./layout { Layout, plot_height, plot_width }
 import ./notes { Exhibit }
 import ./physics { roll }
+import ./replays
 import ./words
 
 pub view Sign(hole: Hole) {
@@ -21,6 +23,7 @@ pub view Sign(hole: Hole) {
           }
           <div>
             <p class="words">{paragraph.text}</p>
+            <Watch hole={hole} exhibit={exhibit}/>
           </div>
         </div>
       } else {
@@ -29,6 +32,18 @@ pub view Sign(hole: Hole) {
     }
     <footer><Portrait/>"The Greenskeeper"</footer>
   </article>
+}
+
+view Watch(hole: Hole, exhibit: Exhibit) {
+  fn watch() {
+    Window.scroll_to("hole-{hole.number}")
+    replays.watch(hole, [exhibit])
+  }
+
+  <button on.click={watch()}>
+    <Icon name={icons.play}/>
+    if exhibit.role == :miss { "Watch it drop" } else { "Watch it fail" }
+  </button>
 }
 
 // The stroke as it was first played, on the hole where that was.

@@ -1,0 +1,44 @@
+import test_tabs { becomes_true, css, open_tab, wait }
+import ./player { caption, play_first_hole, putt }
+
+with test_tabs
+
+test "a new hole shows the favorite shot failing, and then the miss dropping" {
+  tab = open_tab("/")
+  play_first_hole(tab)
+  expect becomes_true(
+    10s,
+    () => caption(tab) == "Your favorite shot from hole 1, stroke 2… In the sand.",
+  )
+  expect tab.count(css("#hole-2 .ghost-ball.favorite")) == 1
+  expect becomes_true(10s, () => caption(tab) == "Your miss from hole 1, stroke 1… In the cup.")
+  expect tab.count(css("#hole-2 .ghost-ball.miss.sinking")) == 1
+
+  wait(2s)
+  expect tab.count(css(".ghost-ball")) == 0 and tab.count(css("#hole-2 .trail")) == 0
+}
+
+test "a putt cuts the replays short" {
+  tab = open_tab("/")
+  play_first_hole(tab)
+  expect becomes_true(10s, () => tab.count(css(".ghost-ball")) == 1)
+  putt(tab, 180, 2)
+  for _ in 0..10 {
+    expect tab.count(css(".ghost-ball")) == 0
+    wait(500ms)
+  }
+}
+
+test "a replay can be watched again, and starts over if it's asked for twice" {
+  tab = open_tab("/")
+  play_first_hole(tab)
+  wait(15s)
+  before = tab.stored(:local, "round")
+  tab.click("Watch it fail")
+  wait(700ms)
+  tab.click("Watch it drop")
+  wait(100ms)
+  expect caption(tab) == "Your miss from hole 1, stroke 1…"
+  expect becomes_true(10s, () => caption(tab).ends_with("In the cup."))
+  expect tab.stored(:local, "round") == before
+}
