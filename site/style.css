@@ -13,6 +13,11 @@
   --gold: #ffcf4d;
   --red: #de4b3c;
   --shadow: #0a2a1a42;
+
+  --summer: #a5c96f;
+  --autumn: #cbc274;
+  --winter: #e2edee;
+  --spring: #bddc8c;
 }
 
 .club {

@@ -1,5 +1,5 @@
-import test_tabs { BrowserTab, css, open_tab, role, wait }
-import ./player { ball, caption, line_up }
+import test_tabs { BrowserTab, css, role, wait }
+import ./player { ball, caption, line_up, start }
 
 with test_tabs
 
@@ -15,7 +15,7 @@ fn pull_back(tab: BrowserTab) {
 }
 
 test "dragging back from anywhere shows the shot, and letting go plays it" {
-  tab = open_tab("/")
+  tab = start()
   pull_back(tab)
   expect tab.texts(css(".controls b")) == ["straight up", "20%"]
   tab.pointer_up()
@@ -24,7 +24,7 @@ test "dragging back from anywhere shows the shot, and letting go plays it" {
 }
 
 test "a drag is called off by going back to its start, or by Escape" {
-  tab = open_tab("/")
+  tab = start()
   pull_back(tab)
   expect tab.count(css(".arrow")) == 1
   tab.point_at(green(), 302.0, 403.0)
@@ -39,7 +39,7 @@ test "a drag is called off by going back to its start, or by Escape" {
 }
 
 test "an interrupted touch isn't a stroke, and a second finger is ignored" {
-  tab = open_tab("/")
+  tab = start()
   tab.finger_down(green(), 300.0, 400.0)
   tab.finger_move(green(), 300.0, 480.0)
   tab.cancel_touch()
@@ -57,7 +57,7 @@ test "an interrupted touch isn't a stroke, and a second finger is ignored" {
 }
 
 test "a drag that starts while the ball rolls isn't a second stroke" {
-  tab = open_tab("/")
+  tab = start()
   pull_back(tab)
   tab.pointer_up()
   pull_back(tab)
@@ -68,7 +68,7 @@ test "a drag that starts while the ball rolls isn't a second stroke" {
 }
 
 test "the arrow keys line up a shot, and Space plays it" {
-  tab = open_tab("/")
+  tab = start()
   for key in ["shift+left", "right", "shift+down", "shift+down", "up"] { tab.press(key) }
   expect tab.texts(css(".controls b")) == ["9° left", "21%"]
   tab.press("space")
@@ -77,7 +77,7 @@ test "the arrow keys line up a shot, and Space plays it" {
 }
 
 test "the aim goes right round, and the power stops at its ends" {
-  tab = open_tab("/")
+  tab = start()
   line_up(tab, 175, 95)
   tab.press_in("Putt", "shift+right")
   tab.press("shift+up")

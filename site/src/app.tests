@@ -1,10 +1,10 @@
-import test_tabs { css, open_tab, wait }
-import ./player { ball, caption, line_up, putt }
+import test_tabs { css, wait }
+import ./player { ball, caption, line_up, putt, start }
 
 with test_tabs
 
 test "a putt rolls the ball as far as its power says" {
-  tab = open_tab("/")
+  tab = start()
   expect ball(tab) == "translate(240.0 620.0)"
   putt(tab, 0, 20)
   expect ball(tab) == "translate(240.0 419.0)"
@@ -12,14 +12,14 @@ test "a putt rolls the ball as far as its power says" {
 }
 
 test "the sliders say what they're set to, and the arrow follows" {
-  tab = open_tab("/")
+  tab = start()
   line_up(tab, -23, 64)
   expect tab.texts(css(".controls b")) == ["23° left", "64%"]
   expect tab.attribute(css(".arrow"), "transform") == "translate(240.0 620.0) rotate(-23)"
 }
 
 test "pressing Putt again while the ball rolls does nothing" {
-  tab = open_tab("/")
+  tab = start()
   line_up(tab, 0, 20)
   tab.click("Putt")
   wait(300ms)
@@ -29,7 +29,7 @@ test "pressing Putt again while the ball rolls does nothing" {
 }
 
 test "reloading while the ball rolls doesn't take the stroke back" {
-  tab = open_tab("/")
+  tab = start()
   line_up(tab, 0, 20)
   tab.click("Putt")
   wait(300ms)

@@ -1,11 +1,11 @@
-import test_tabs { css, open_tab, role, wait }
+import test_tabs { css, role, wait }
 import ./golfers { Style }
-import ./player { caption, line_up, play_first_hole, putt, resume }
+import ./player { caption, line_up, play_first_hole, putt, resume, start }
 
 with test_tabs
 
 test "a finished hole stays on the map with its score and its strokes, below the next" {
-  tab = open_tab("/")
+  tab = start()
   play_first_hole(tab)
   expect caption(tab) == "Par. The greenskeeper is taking notes…"
   expect tab.count(css(".plot")) == 1
@@ -19,7 +19,7 @@ test "a finished hole stays on the map with its score and its strokes, below the
 }
 
 test "the score isn't given away while the ball is still rolling" {
-  tab = open_tab("/")
+  tab = start()
   line_up(tab, 22, 80)
   tab.click("Putt")
   wait(500ms)
@@ -29,7 +29,7 @@ test "the score isn't given away while the ball is still rolling" {
 }
 
 test "the eighth miss picks the ball up, and the round goes on" {
-  tab = open_tab("/")
+  tab = start()
   for _ in 0..7 { putt(tab, 0, 1) }
   expect caption(tab) == "Last stroke."
   putt(tab, 0, 1)
@@ -38,7 +38,7 @@ test "the eighth miss picks the ball up, and the round goes on" {
 }
 
 test "a reload between two holes still builds just one more" {
-  tab = open_tab("/")
+  tab = start()
   play_first_hole(tab)
   tab.reload()
   wait(20s)
@@ -46,7 +46,7 @@ test "a reload between two holes still builds just one more" {
 }
 
 test "two tabs that putt at once, and both walk on, share one round" {
-  (first, second) = (open_tab("/"), open_tab("/"))
+  (first, second) = (start(), start())
   line_up(first, -12, 45)
   line_up(second, 62, 5)
   first.click("Putt")
@@ -78,7 +78,7 @@ test "an old hole can be scrolled back to, but not played" {
 }
 
 test "the map walks up to a new hole" {
-  tab = open_tab("/")
+  tab = start()
   putt(tab, 22, 80)
   wait(2200ms)
   expect -790.0 < tab.bounding_box(css("#hole-2")).y < -10.0

@@ -1,7 +1,14 @@
 // What a person does at the page, for the page tests to share.
 import json
-import test_tabs { BrowserTab, css, open_blank_tab, wait }
+import test_tabs { BrowserTab, css, open_blank_tab, open_tab, wait }
 import ./round { Round }
+
+// Drawing every frame would take most of the tests' time.
+pub fn start() -> BrowserTab {
+  tab = open_tab("/")
+  tab.set_frame_rate(5)
+  tab
+}
 
 pub fn line_up(tab: BrowserTab, aim: Int, power: Int) {
   tab.type("Aim", "{aim}")
@@ -24,6 +31,7 @@ pub fn resume(round: Round) -> BrowserTab {
   tab = open_blank_tab()
   tab.store(:local, "round", json.encode(round))
   tab.visit("/")
+  tab.set_frame_rate(5)
   tab
 }
 

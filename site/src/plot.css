@@ -1,4 +1,15 @@
-.plot { position: relative; display: flex; flex-direction: row-reverse; gap: 16px; justify-content: center; overflow: clip }
+.plot { position: relative; display: flex; flex-direction: row-reverse; gap: 16px; justify-content: center; overflow: clip; background: linear-gradient(var(--lawn) 70%, var(--last-lawn)) }
+
+.summer { --lawn: var(--summer); --leaf-0: #3f7d3f; --leaf-1: #55923f; --leaf-2: #2f6c46; --bloom: #f2788a; --sunlight: #eaff9a2e }
+.autumn { --lawn: var(--autumn); --leaf-0: #c8562d; --leaf-1: #dd8a2c; --leaf-2: #8e8a33; --bloom: #b4452c; --sunlight: #ffe27a40 }
+.winter { --lawn: var(--winter); --leaf-0: #3d6a5e; --leaf-1: #5c8479; --leaf-2: #7d99a0; --bloom: #fff; --sunlight: #ffffffb8 }
+.spring { --lawn: var(--spring); --leaf-0: #e995b0; --leaf-1: #6aac50; --leaf-2: #f0b9c9; --bloom: #a98be0; --sunlight: #ffffff47 }
+
+/* Each lawn fades in from the one below it. */
+.after-summer { --last-lawn: var(--summer) }
+.after-autumn { --last-lawn: var(--autumn) }
+.after-winter { --last-lawn: var(--winter) }
+.after-spring { --last-lawn: var(--spring) }
 
 .links { position: relative; flex: none; width: min(100cqh * 480 / 760, 100cqw - 350px) }
 .links > svg { display: block; width: 100%; overflow: visible; user-select: none }

@@ -3,11 +3,13 @@ import ./aiming
 import ./ball { Arrow, Ball, Band, Ghost }
 import ./drawing { move_to, trail }
 import ./game
+import ./garden { season_of }
 import ./green { Flag, Green }
 import ./hole { Hole }
 import ./layout { Layout, plot_height, plot_width }
 import ./physics { roll }
 import ./replays
+import ./scenery { Scenery }
 import ./sign { Sign }
 import ./stroke { Stroke }
 import ./words
@@ -17,7 +19,10 @@ pub view Plot(hole: Hole) {
   live is_current = hole.number == game.current.number
   live is_open = @is_current and not hole.is_finished()
 
-  <section class="plot" id="hole-{hole.number}">
+  <section
+    class="plot {season_of(hole.number).name} after-{season_of(max(hole.number - 1, 1)).name}"
+    id="hole-{hole.number}"
+  >
     <div class="links" class.open={@is_open}>
       <svg
         viewBox="0 0 {plot_width} {plot_height}"
@@ -28,6 +33,7 @@ pub view Plot(hole: Hole) {
         on.pointerup={aiming.release(event)}
         on.pointercancel={aiming.cancel()}
       >
+        <Scenery layout={@layout} number={hole.number}/>
         <Green layout={@layout} number={hole.number} is_new={@is_open and game.unveil.running}/>
         for stroke in hole.strokes key stroke.number { <Trail layout={@layout} stroke={stroke}/> }
         <Replay number={hole.number}/>

@@ -1,10 +1,10 @@
-import test_tabs { becomes_true, css, open_tab, wait }
-import ./player { caption, play_first_hole, putt }
+import test_tabs { becomes_true, css, wait }
+import ./player { caption, play_first_hole, putt, start }
 
 with test_tabs
 
 test "a new hole shows the favorite shot failing, and then the miss dropping" {
-  tab = open_tab("/")
+  tab = start()
   play_first_hole(tab)
   expect becomes_true(
     10s,
@@ -19,7 +19,7 @@ test "a new hole shows the favorite shot failing, and then the miss dropping" {
 }
 
 test "a putt cuts the replays short" {
-  tab = open_tab("/")
+  tab = start()
   play_first_hole(tab)
   expect becomes_true(10s, () => tab.count(css(".ghost-ball")) == 1)
   putt(tab, 180, 2)
@@ -30,7 +30,7 @@ test "a putt cuts the replays short" {
 }
 
 test "a replay can be watched again, and starts over if it's asked for twice" {
-  tab = open_tab("/")
+  tab = start()
   play_first_hole(tab)
   wait(15s)
   before = tab.stored(:local, "round")

@@ -15,7 +15,8 @@
 }
 
 header p { color: #77694a; font-size: 0.75rem; font-weight: 700; letter-spacing: 0.1em; text-transform: uppercase }
-h2 { font-size: 1.65rem; line-height: 1.1 }
+h2 { font: 700 1.7rem/1.1 var(--font-heading) }
+h2, p { margin: 0 }
 .words { font: 1.05rem/1.35 var(--font-heading) }
 
 .exhibit { display: flex; gap: 12px; align-items: center; padding-top: 12px; border-top: 1px dashed #cdbf9b }

@@ -1,10 +1,10 @@
-import test_tabs { css, open_tab, wait }
-import ./player { play_first_hole, putt }
+import test_tabs { css, wait }
+import ./player { play_first_hole, putt, start }
 
 with test_tabs
 
 test "the note counts the habit, and names the favorite shot and the miss" {
-  tab = open_tab("/")
+  tab = start()
   play_first_hole(tab)
   wait(5s)
   expect tab.texts(css("#hole-2 .sign header")) == ["Hole 2 · Par 3 Short Shrift"]
@@ -16,7 +16,7 @@ test "the note counts the habit, and names the favorite shot and the miss" {
 }
 
 test "the sketches show the cited strokes as they were first played" {
-  tab = open_tab("/")
+  tab = start()
   play_first_hole(tab)
   wait(5s)
   miss = tab.attribute(css("#hole-2 .miss .route"), "d") else ""
@@ -26,7 +26,7 @@ test "the sketches show the cited strokes as they were first played" {
 }
 
 test "the miss that the note names is a hole in one" {
-  tab = open_tab("/")
+  tab = start()
   play_first_hole(tab)
   wait(5s)
   putt(tab, -12, 45)
@@ -34,7 +34,7 @@ test "the miss that the note names is a hole in one" {
 }
 
 test "an ace on the first hole gets a plain one, and the note says why" {
-  tab = open_tab("/")
+  tab = start()
   putt(tab, 22, 80)
   wait(5s)
   expect tab.texts(css("#hole-2 .sign header p")) == ["Hole 2 · Par 2"]
@@ -43,7 +43,7 @@ test "an ace on the first hole gets a plain one, and the note says why" {
 }
 
 test "eight of the same shot can't be both blocked and perfect, so that hole is plain too" {
-  tab = open_tab("/")
+  tab = start()
   for _ in 0..8 { putt(tab, 0, 1) }
   wait(5s)
   expect tab.has_text(css("#hole-2 .words"), "nothing that I built passed its replays")
