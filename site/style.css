@@ -22,12 +22,19 @@
 
 .club {
   display: grid;
-  grid-template: "course header" auto "course controls" auto "course notebook" minmax(0, 1fr) / minmax(0, 1fr) 350px;
+  grid-template:
+    "course header" auto
+    "course score" auto
+    "course controls" auto
+    "course notebook" minmax(0, 1fr)
+    "course tools" auto
+    / minmax(0, 1fr) 350px;
   height: 100dvh;
   background: var(--club);
 }
 
-.club > header { grid-area: header; padding: 20px 20px 4px; color: var(--cream) }
+.club > header { grid-area: header; padding: 20px 20px 14px; color: var(--cream) }
+.club > aside { grid-area: notebook; overflow: auto; padding: 4px 20px }
 
 .caption {
   grid-area: course;

@@ -7,7 +7,9 @@ import ./slingshot { Pull }
 
 data Drag { pointer: Int, pull: Pull }
 
-var dialed = Shot { aim: 0, power: 40 }
+const first_shot = Shot { aim: 0, power: 40 }
+
+var dialed = first_shot
 var drag: Drag? = none
 
 pub live pull = @drag?.pull
@@ -64,4 +66,10 @@ task drop_when_ball_moves {
   restart on game.current
 
   cancel()
+}
+
+task start_afresh_on_each_tee {
+  restart on game.current.number
+
+  @dialed = first_shot
 }

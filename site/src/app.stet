@@ -4,7 +4,9 @@ import ./course { Course }
 import ./game
 import ./green { Textures }
 import ./keys
+import ./notebook { Notebook }
 import ./replays
+import ./scoreboard { Scoreboard }
 import ./words
 
 view Page() {
@@ -14,7 +16,9 @@ view Page() {
     <p class="caption" role="status">
       if not game.is_rolling { {replays.commentary else words.situation(game.current)} }
     </p>
+    <Scoreboard/>
     <Controls/>
+    <aside><Notebook/></aside>
     <Textures/>
   </main>
 }

@@ -20,6 +20,7 @@ pub var sinking: Ending? = none
 
 pub live holes = without_stroke(@saved.value.holes, @rolling)
 pub live current = @holes[@holes.size - 1]
+pub live log = @holes.flat_map(hole => hole.strokes)
 pub live ball = if @rolling is none { @current.ball().vector() } else { @rolling_place }
 pub live is_rolling = @rolling is not none
 pub live can_putt = not @is_rolling and not @current.is_finished()
