@@ -55,3 +55,6 @@
 @media (prefers-reduced-motion: reduce) {
   *, ::before, ::after { animation-duration: 0s !important; animation-delay: 0s !important; scroll-behavior: auto !important }
 }
+
+/* A toast stays clear of the clubhouse's buttons. */
+.toasts { --toasts-inset: auto 20px 84px auto }

@@ -7,6 +7,7 @@ import ./keys
 import ./notebook { Notebook }
 import ./replays
 import ./scoreboard { Scoreboard }
+import ./tools { Tools }
 import ./words
 
 view Page() {
@@ -19,6 +20,7 @@ view Page() {
     <Scoreboard/>
     <Controls/>
     <aside><Notebook/></aside>
+    <Tools/>
     <Textures/>
   </main>
 }

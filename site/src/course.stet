@@ -42,7 +42,12 @@ pub view Course() {
   }
 }
 
-pub fn return_to_ball() {
+pub fn show_hole(number: Int) {
+  walk_up.stop()
+  Window.scroll_to_row("course", "{number}", 0.0)
+}
+
+fn return_to_ball() {
   walk_up.stop()
   Window.scroll("course", 0, 0)
   @is_looking_back = false

@@ -1,0 +1,128 @@
+// The scorecard and the stroke log.
+import fields
+import extra/data_table { column }
+import widgets/tabs
+import ./game
+import ./habits { Habit }
+import ./hole { Hole }
+import ./notes
+import ./stroke { Stroke }
+import ./words
+
+table Book  | label: Str {
+  scorecard | "Scorecard"
+  log       | "Stroke log"
+}
+
+// `on.visit` is given the number of a hole that the player wants to see on the map.
+pub view Records(on.visit: Int) {
+  var book = Book.scorecard
+
+  <tabs.Tabs
+    id="records"
+    aria-label="Records"
+    items={Book.all}
+    selected={@book}
+    on.select={@book = value}
+  >
+    view label(tab) { {tab.label} }
+  </tabs.Tabs>
+  <tabs.Panel id="records">
+    match @book {
+      :scorecard => <Scorecard on.visit={on.visit(value)}/>
+      :log => <StrokeLog/>
+    }
+  </tabs.Panel>
+}
+
+data HoleRow { hole: Int, name: Text, blocked: Text, par: Int, score: Int }
+HoleRow is fields.Fields
+
+fn hole_row(hole: Hole) -> HoleRow {
+  HoleRow {
+    hole: hole.number,
+    name: notes.title(hole),
+    blocked: hole.design.brief()?.block?.habit.label else "Nothing",
+    par: hole.design.par(),
+    score: hole.score(),
+  }
+}
+
+view Scorecard(on.visit: Int) {
+  live rows = game.holes.filter(hole => hole.is_finished()).map(hole_row)
+  live columns = [
+    column("hole", "Hole", numeric: true),
+    column("name", "Name"),
+    column("blocked", "Habit blocked"),
+    column("par", "Par", numeric: true),
+    column("score", "Score", numeric: true),
+  ]
+  live table = data_table.table(@rows, row => "{row.hole}", @columns, is_paged: false)
+
+  <data_table.Table
+    table={@table}
+    label="Scorecard"
+    empty="You haven't finished a hole yet."
+    cards={false}
+    style.max-height="55dvh"
+  >
+    view cell(row, field) {
+      if field == "name" {
+        <button class="link" on.click={on.visit(row.hole)}>{row.name}</button>
+      } else {
+        "{@table.cell_text(row, field)}"
+      }
+    }
+  </data_table.Table>
+  if not @rows.is_empty() {
+    <p class="total">
+      "{@rows.sum(row => row.score).with_noun("stroke", "strokes")} over {@rows.size.with_noun("hole", "holes")}, against a par of {@rows.sum(row => row.par)}."
+    </p>
+  }
+}
+
+data StrokeRow { hole: Int, stroke: Int, aim: Int, power: Int, ended: Text, habits: Text }
+StrokeRow is fields.Fields
+
+fn stroke_row(stroke: Stroke) -> StrokeRow {
+  StrokeRow {
+    hole: stroke.hole,
+    stroke: stroke.number,
+    aim: stroke.shot.aim,
+    power: stroke.shot.power,
+    ended: words.ending(stroke.ending),
+    habits: Habit.all.filter(habit => habit.shows_in(stroke)).map(habit => habit.label).join(", "),
+  }
+}
+
+view StrokeLog() {
+  live rows = game.log.reversed().map(stroke_row)
+  live columns = [
+    column("hole", "Hole", numeric: true),
+    column("stroke", "Stroke", numeric: true),
+    column("aim", "Aim"),
+    column("power", "Power", numeric: true),
+    column("ended", "Ended"),
+    column("habits", "Habits"),
+  ]
+  live table = data_table.table(@rows, row => "{row.hole}-{row.stroke}", @columns, is_paged: false)
+
+  <data_table.Table
+    table={@table}
+    label="Stroke log"
+    empty="You haven't played a stroke yet."
+    cards={false}
+    style.max-height="55dvh"
+  >
+    view cell(row, field) {
+      match field {
+        "aim" => "{words.aim(row.aim)}"
+        "power" => "{row.power}%"
+        else => "{@table.cell_text(row, field)}"
+      }
+    }
+  </data_table.Table>
+  <p class="total">
+    "The latest stroke is first. Copying a miss from here is allowed, if not admired."
+  </p>
+}

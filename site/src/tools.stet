@@ -1,0 +1,64 @@
+// The row of buttons in the clubhouse, and the dialogs that they open.
+import icons { Icon }
+import widgets/dialog
+import widgets/toasts
+import ./course
+import ./help { Help }
+import ./records { Records }
+
+type Panel = records | help
+
+const refusals: List<Text> = [
+  "The desk says that stopping is a matter for the committee.",
+  "The committee is out on the course. They teed off in 1974.",
+  "There's a form for that. It's kept just past the last hole.",
+  "The greenskeeper has already ordered the turf for the next one.",
+  "Nobody here knows how. Your round is saved, though, so you could slip away.",
+]
+
+pub view Tools() {
+  var open: Panel? = none
+  var times_asked = 0
+
+  fn ask_to_stop() {
+    toasts.show(refusals[@times_asked % refusals.size])
+    @times_asked += 1
+  }
+
+  fn visit(hole: Int) {
+    @open = none
+    course.show_hole(hole)
+  }
+
+  <nav class="tools" aria-label="Clubhouse">
+    <button on.click={@open = :records}>
+      <Icon name={icons.clipboard_list}/><span>"Scorecard"</span>
+    </button>
+    <button on.click={@open = :help}>
+      <Icon name={icons.circle_question_mark}/><span>"Help"</span>
+    </button>
+    <button on.click={ask_to_stop()}>
+      <Icon name={icons.door_open}/><span>"Ask to stop"</span>
+    </button>
+  </nav>
+  match @open {
+    some(:records) => <Paper title="The round so far" on.close={@open = none}>
+      <Records on.visit={visit(value)}/>
+    </Paper>
+    some(:help) => <Paper title="How to play" on.close={@open = none}><Help/></Paper>
+    none => {}
+  }
+  <toasts.ToastList/>
+}
+
+view Paper(title: Str, children: view(), on.close) {
+  <dialog.Dialog class="paper" aria-label={title} on.close={on.close()}>
+    <header>
+      <h2>{title}</h2>
+      <button class="ghost icon" aria-label="Close" on.click={on.close()}>
+        <Icon name={icons.x}/>
+      </button>
+    </header>
+    children()
+  </dialog.Dialog>
+}
