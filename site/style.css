@@ -52,9 +52,36 @@
 
 .caption:empty { opacity: 0 }
 
+/* On a phone the notebook moves into a dialog. */
+@media (width < 760px), (height < 560px) {
+  .club > aside { display: none }
+  .club > header { padding: 8px 14px }
+  .club h1 { font-size: 1.05rem; line-height: 1.1 }
+}
+
+@media (width < 760px) and (orientation: portrait) {
+  .club {
+    grid-template:
+      "header score" auto
+      "course course" minmax(0, 1fr)
+      "controls controls" auto
+      "tools tools" auto
+      / minmax(0, 1fr) auto;
+  }
+
+  .club > header { align-self: center; padding-right: 0 }
+}
+
+/* Here each sign is below its hole, so the caption moves out of its way. */
+@media (width < 1050px) {
+  .caption { place-self: start center; margin-top: 6px; padding: 4px 12px; font-size: 0.82rem }
+}
+
 @media (prefers-reduced-motion: reduce) {
   *, ::before, ::after { animation-duration: 0s !important; animation-delay: 0s !important; scroll-behavior: auto !important }
 }
 
 /* A toast stays clear of the clubhouse's buttons. */
 .toasts { --toasts-inset: auto 20px 84px auto }
+
+.paper tr { --row-background: var(--cream) }

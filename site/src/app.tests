@@ -36,3 +36,15 @@ test "reloading while the ball rolls doesn't take the stroke back" {
   tab.reload()
   expect ball(tab) == "translate(240.0 419.0)" and caption(tab) == "Stroke 2."
 }
+
+test "the page fits a phone, and the notebook is a button away" {
+  tab = start()
+  tab.resize(360, 700)
+  expect not tab.overflows_horizontally(css("html"))
+  (green, course) = (tab.bounding_box(css(".links")), tab.bounding_box(css("#course")))
+  expect green.y >= course.y and green.y + green.height <= course.y + course.height
+
+  expect not tab.is_visible("The greenskeeper's notebook")
+  tab.click("Notebook")
+  expect tab.is_visible("The greenskeeper's notebook")
+}

@@ -5,3 +5,7 @@ input { width: 100%; min-width: 0; accent-color: var(--gold); --primary: var(--g
 
 button { height: 44px; padding: 0 18px; border: 0; background: var(--gold); color: var(--ink); font-weight: 700 }
 button[aria-disabled="true"] { opacity: 0.45 }
+
+@media (width < 760px) {
+  .controls { padding: 8px 14px 2px }
+}

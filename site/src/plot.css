@@ -40,6 +40,13 @@
 .medal.under b { background: var(--gold) }
 .medal.new { animation: stamp 1.5s ease-in-out }
 
+/* With no room beside the hole, its sign goes below, and peeps into view. */
+@container course (width < 700px) {
+  .plot { flex-direction: column; gap: 0; align-items: center; background: linear-gradient(var(--lawn) 85%, var(--last-lawn)) }
+  .links { width: min((100cqh - 48px) * 480 / 760, 100cqw) }
+  .medal { font-size: 0.95rem }
+}
+
 @keyframes stamp {
   from { scale: 0; translate: -70% 700% }
   15%, 70% { scale: 1.8; translate: -70% 700% }

@@ -51,11 +51,11 @@ fn hole_row(hole: Hole) -> HoleRow {
 view Scorecard(on.visit: Int) {
   live rows = game.holes.filter(hole => hole.is_finished()).map(hole_row)
   live columns = [
-    column("hole", "Hole", numeric: true),
-    column("name", "Name"),
-    column("blocked", "Habit blocked"),
-    column("par", "Par", numeric: true),
-    column("score", "Score", numeric: true),
+    column("hole", "Hole", width: 96),
+    column("name", "Name", width: 260),
+    column("blocked", "Habit blocked", width: 200),
+    column("par", "Par", width: 88, numeric: true),
+    column("score", "Score", width: 96, numeric: true),
   ]
   live table = data_table.table(@rows, row => "{row.hole}", @columns, is_paged: false)
 
@@ -63,14 +63,13 @@ view Scorecard(on.visit: Int) {
     table={@table}
     label="Scorecard"
     empty="You haven't finished a hole yet."
-    cards={false}
     style.max-height="55dvh"
   >
     view cell(row, field) {
-      if field == "name" {
-        <button class="link" on.click={on.visit(row.hole)}>{row.name}</button>
-      } else {
-        "{@table.cell_text(row, field)}"
+      match field {
+        "hole" => "Hole {row.hole}"
+        "name" => <button class="link" on.click={on.visit(row.hole)}>{row.name}</button>
+        else => "{@table.cell_text(row, field)}"
       }
     }
   </data_table.Table>
@@ -98,12 +97,12 @@ fn stroke_row(stroke: Stroke) -> StrokeRow {
 view StrokeLog() {
   live rows = game.log.reversed().map(stroke_row)
   live columns = [
-    column("hole", "Hole", numeric: true),
-    column("stroke", "Stroke", numeric: true),
-    column("aim", "Aim"),
-    column("power", "Power", numeric: true),
-    column("ended", "Ended"),
-    column("habits", "Habits"),
+    column("hole", "Hole", width: 96),
+    column("stroke", "Stroke", width: 96),
+    column("aim", "Aim", width: 124),
+    column("power", "Power", width: 96),
+    column("ended", "Ended", width: 156),
+    column("habits", "Habits", width: 230),
   ]
   live table = data_table.table(@rows, row => "{row.hole}-{row.stroke}", @columns, is_paged: false)
 
@@ -111,11 +110,11 @@ view StrokeLog() {
     table={@table}
     label="Stroke log"
     empty="You haven't played a stroke yet."
-    cards={false}
     style.max-height="55dvh"
   >
     view cell(row, field) {
       match field {
+        "hole" => "Hole {row.hole}"
         "aim" => "{words.aim(row.aim)}"
         "power" => "{row.power}%"
         else => "{@table.cell_text(row, field)}"

@@ -22,16 +22,16 @@ test "the scorecard has the finished holes, and the log has every stroke" {
 
   tab.click("Scorecard")
   expect tab.texts(css("dialog tbody tr"))
-    == ["1 The Interview Nothing 3 3", "2 Short Shrift Leaves it short 3 1"]
+    == ["Hole 1 The Interview Nothing 3 3", "Hole 2 Short Shrift Leaves it short 3 1"]
   expect tab.texts(css(".total")) == ["4 strokes over 2 holes, against a par of 6."]
 
   tab.click("Stroke log")
   expect tab.texts(css("dialog tbody tr")) == [
-    "3 1 straight back 1% On the green Leaves it short",
-    "2 1 12° left 45% In the cup",
-    "1 3 62° right 10% In the cup",
-    "1 2 62° right 5% On the green Leaves it short, Aims at the flag",
-    "1 1 12° left 45% On the green Leaves it short",
+    "Hole 3 1 straight back 1% On the green Leaves it short",
+    "Hole 2 1 12° left 45% In the cup",
+    "Hole 1 3 62° right 10% In the cup",
+    "Hole 1 2 62° right 5% On the green Leaves it short, Aims at the flag",
+    "Hole 1 1 12° left 45% On the green Leaves it short",
   ]
 }
 

@@ -34,3 +34,8 @@ button:hover { background: #fff }
 
 footer { display: flex; gap: 8px; align-items: center; justify-content: end; color: #77694a; font: italic 1rem var(--font-heading) }
 .portrait { width: 40px }
+
+@container course (width < 700px) {
+  .sign { width: min(360px, 100cqw - 36px); margin: -10px 0 36px; padding-top: 10px; rotate: none }
+  h2 { font-size: 1.4rem }
+}

@@ -4,9 +4,10 @@ import widgets/dialog
 import widgets/toasts
 import ./course
 import ./help { Help }
+import ./notebook { Notebook }
 import ./records { Records }
 
-type Panel = records | help
+type Panel = records | notebook | help
 
 const refusals: List<Text> = [
   "The desk says that stopping is a matter for the committee.",
@@ -34,6 +35,9 @@ pub view Tools() {
     <button on.click={@open = :records}>
       <Icon name={icons.clipboard_list}/><span>"Scorecard"</span>
     </button>
+    <button class="phone-only" on.click={@open = :notebook}>
+      <Icon name={icons.notebook_pen}/><span>"Notebook"</span>
+    </button>
     <button on.click={@open = :help}>
       <Icon name={icons.circle_question_mark}/><span>"Help"</span>
     </button>
@@ -45,6 +49,7 @@ pub view Tools() {
     some(:records) => <Paper title="The round so far" on.close={@open = none}>
       <Records on.visit={visit(value)}/>
     </Paper>
+    some(:notebook) => <Paper title="Your habits" on.close={@open = none}><Notebook/></Paper>
     some(:help) => <Paper title="How to play" on.close={@open = none}><Help/></Paper>
     none => {}
   }
