@@ -6,6 +6,7 @@ import ./layout { Layout }
 import ./physics { Ending, Shot, roll }
 import ./playback { play_back }
 import ./round { Round }
+import ./sound
 import ./stroke { Stroke }
 
 live saved = storage.slot("round", Round(), on.outside_change: forget_rolling())
@@ -42,7 +43,8 @@ pub action putt(shot: Shot) {
   rolled = roll(@saved.value.holes[stroke.hole - 1].design.layout, stroke.from, shot)
   @rolling = stroke
   @rolling_place = stroke.from.vector()
-  await play_back(rolled, (_, step) => @rolling_place = rolled.path[step])
+  sound.strike()
+  await play_back(rolled, step => @rolling_place = rolled.path[step])
 
   if rolled.ending is :holed | :water {
     @sinking = rolled.ending

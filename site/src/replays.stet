@@ -31,7 +31,7 @@ pub action watch(hole: Hole, exhibits: List<Exhibit>, delay: Duration = 0s) {
     @step = 0
     @showing = Replay { hole: hole.number, exhibit, rolled }
     await sleep(500ms)
-    await play_back(rolled, (_, reached) => @step = reached)
+    await play_back(rolled, reached => @step = reached)
     await sleep(1500ms)
   }
 

@@ -6,6 +6,7 @@ import ./course
 import ./help { Help }
 import ./notebook { Notebook }
 import ./records { Records }
+import ./sound
 
 type Panel = records | notebook | help
 
@@ -40,6 +41,13 @@ pub view Tools() {
     </button>
     <button on.click={@open = :help}>
       <Icon name={icons.circle_question_mark}/><span>"Help"</span>
+    </button>
+    <button on.click={sound.toggle()}>
+      if sound.is_muted {
+        <Icon name={icons.volume_x}/><span>"Unmute"</span>
+      } else {
+        <Icon name={icons.volume_2}/><span>"Mute"</span>
+      }
     </button>
     <button on.click={ask_to_stop()}>
       <Icon name={icons.door_open}/><span>"Ask to stop"</span>

@@ -22,3 +22,12 @@ test "asking to stop gets a new excuse each time, and the round goes on" {
   putt(tab, 0, 20)
   expect ball(tab) == "translate(240.0 419.0)"
 }
+
+test "muting is remembered" {
+  tab = start()
+  tab.click("Mute")
+  tab.reload()
+  expect tab.is_visible("Unmute") and not tab.is_visible("Mute")
+  tab.click("Unmute")
+  expect tab.is_visible("Mute")
+}
