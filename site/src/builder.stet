@@ -2,15 +2,15 @@
 // Nothing here has to be right, since `Design.tailored` has the last word.
 import random { Rng }
 import ./design { Brief, Design, replay }
-import ./geometry { Point, Vector }
+import ./geometry { Point, Segment }
 import ./hazards
 import ./layout { Layout, Piece }
 import ./outlines { Shape }
-import ./physics { Roll, Shot, roll }
+import ./physics { Roll, Shot, reach_per_power, roll }
 import ./routing
 
 const most_drafts = 120
-const enough_designs = 5
+const enough_designs = 12
 const tee_room = 24.0
 
 pub fn build(brief: Brief, edit rng: Rng) -> Design? {
@@ -58,38 +58,63 @@ fn empty_green(edit rng: Rng) -> Layout {
   Layout { outline, tee, cup: Point { x: -100, y: -100 } }
 }
 
-// Fills some empty green with bumpers and sand, well away from the replays.
+// Fills some empty green with obstacles, well away from the replays. The first is tried on the
+// straight line to the cup, so that the miss is the best way there.
 fn decorate(edit layout: Layout, replays: [Roll], edit rng: Rng) {
-  most_pieces = layout.pieces.size + rng.between(1, 3)
-  for _ in 0..20 {
-    center = Point { x: rng.between(60, 420), y: rng.between(110, 520) }
-    piece = if rng.chance(0.65) {
-      Piece.round(:bumper, center, rng.between(14, 19))
+  direct = Segment { from: layout.tee.vector(), to: layout.cup.vector() }
+  pieces_before = layout.pieces.size
+  wanted = rng.between(2, 4)
+  for attempt in 0..30 {
+    added = layout.pieces.size - pieces_before
+    if added == wanted { break }
+
+    center = if added == 0 and attempt < 8 {
+      direct.at(0.3 + 0.5 * rng.float()).point()
     } else {
-      to = Point { x: center.x + rng.between(-16, 16), y: center.y + rng.between(-16, 16) }
-      Piece { kind: :sand, from: center, to, radius: rng.between(22, 28) }
+      Point { x: rng.between(60, 420), y: rng.between(110, 520) }
     }
 
+    piece = obstacle(center, edit rng)
     is_clear = layout.is_open(center.vector(), F64(piece.radius) + 30.0)
-      and piece.gap_to(layout.cup.vector()) > 50.0
-      and replays.all(rolled => rolled.path.all(place => piece.gap_to(place) > 24.0))
+      and piece.gap_to(layout.cup.vector()) > 45.0
+      and replays.all(rolled => rolled.path.all(place => piece.gap_to(place) > 20.0))
     if is_clear { layout.pieces.push(piece) }
-    if layout.pieces.size == most_pieces { break }
   }
 }
 
-// A good hole forgives a shot that's nearly the miss, and has a route that the eye can follow.
-fn appeal(layout: Layout, shot: Shot) -> Int {
-  nudges = [(-1, 0), (1, 0), (-2, 0), (2, 0), (0, -4), (0, 4)]
-  forgiven = nudges.count(((turn, push)) => {
-    nearby = Shot {
-      aim: (shot.aim + turn).clamp(-180, 180),
-      power: (shot.power + push).clamp(1, 100),
-    }
+fn obstacle(center: Point, edit rng: Rng) -> Piece {
+  if rng.chance(0.65) { return Piece.round(:bumper, center, rng.between(14, 20)) }
 
-    roll(layout, layout.tee, nearby).ending == :holed
+  to = Point { x: center.x + rng.between(-16, 16), y: center.y + rng.between(-16, 16) }
+  Piece { kind: :sand, from: center, to, radius: rng.between(22, 28) }
+}
+
+// A good hole forgives a shot that's nearly the miss, but not just any shot, and not the obvious
+// one. Its route is one that the eye can follow. Belts make any miss easy to rescue, so without a
+// cost nearly every hole would have one.
+fn appeal(layout: Layout, miss: Shot) -> Int {
+  near = aces(layout, miss, [(-1, 0), (1, 0), (0, -4), (0, 4)])
+  sloppy = aces(layout, miss, [(-7, 0), (7, 0), (0, -25), (0, 25)])
+  knocks = roll(layout, layout.tee, miss).knocks.size
+  belts = layout.pieces.count(piece => piece.kind == :belt)
+  2 * near
+    - sloppy
+    - 4 * belts
+    + (if 1 <= knocks <= 3 { 3 } else { 0 })
+    - (if has_straight_ace(layout) { 5 } else { 0 })
+}
+
+pub fn has_straight_ace(layout: Layout) -> Bool {
+  to_cup = layout.cup.vector() - layout.tee.vector()
+  aim = to_cup.bearing().round().to_int_clamped(-180, 180)
+  power = (to_cup.length() / F64(reach_per_power) + 5.0).to_int_clamped(1, 100)
+  roll(layout, layout.tee, Shot { aim, power }).ending == :holed
+}
+
+// How many of these changes to a shot's aim and power still drop from the tee.
+fn aces(layout: Layout, shot: Shot, changes: [(Int, Int)]) -> Int {
+  changes.count(((turn, push)) => {
+    (aim, power) = ((shot.aim + turn).clamp(-180, 180), (shot.power + push).clamp(1, 100))
+    roll(layout, layout.tee, Shot { aim, power }).ending == :holed
   })
-
-  knocks = roll(layout, layout.tee, shot).knocks.size
-  forgiven + (if 1 <= knocks <= 3 { 3 } else { 0 })
 }

@@ -16,7 +16,7 @@ test "a miss in any direction, from a tap to a smash, is made into an ace" {
   brief = brief_for(each(-170, -90, -40, -5, 0, 20, 65, 130), each(5, 20, 45, 70, 100))
   layout = built(brief) else panic("nothing was built")
   expect roll(layout, layout.tee, brief.miss.shot).ending == :holed
-  expect layout.tee.y - layout.cup.y >= 339
+  expect layout.tee.y - layout.cup.y >= 319
 }
 
 test "the same brief and seed build the same hole, and another seed builds another" {

@@ -56,7 +56,7 @@ fn promising_misses(log: [Stroke], spent: [Stroke], habit: Habit?) -> List<Strok
       stroke => (
         -stroke.hole,
         habit is some(it) and it.shows_in(stroke),
-        -min(stroke.shot.power, 40),
+        -min(stroke.shot.power, 60),
       )
     )
 }

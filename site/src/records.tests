@@ -28,7 +28,7 @@ test "the scorecard has the finished holes, and the log has every stroke" {
   tab.click("Stroke log")
   expect tab.texts(css("dialog tbody tr")) == [
     "Hole 3 1 straight back 1% On the green Leaves it short",
-    "Hole 2 1 12° left 45% In the cup",
+    "Hole 2 1 12° left 45% In the cup Banks left",
     "Hole 1 3 62° right 10% In the cup",
     "Hole 1 2 62° right 5% On the green Leaves it short, Aims at the flag",
     "Hole 1 1 12° left 45% On the green Leaves it short",

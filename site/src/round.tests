@@ -1,3 +1,4 @@
+import ./builder { has_straight_ace }
 import ./golfers { Style }
 import ./habits { Habit }
 import ./samples { at }
@@ -66,4 +67,10 @@ test "any shots at all make a round that's saved and read back unchanged" (shots
 
   expect round.log().map(it => it.shot) == shots
   expect json.try_decode<Round>(json.encode(round)) == round
+}
+
+test "most holes have no belt, and no straight line to the cup" {
+  holes = each(Style.steady, Style.lefty, Style.slugger).play(30).holes
+  expect holes.count(hole => hole.design.layout.pieces.any(it => it.kind == :belt)) < 15
+  expect holes.count(hole => has_straight_ace(hole.design.layout)) < 8
 }

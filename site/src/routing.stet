@@ -6,7 +6,7 @@ import ./layout { Layout, Piece }
 import ./physics { Roll, Shot, ball_radius, roll }
 
 const most_helpers = 3
-const shortest_hole = 340.0
+const shortest_hole = 320.0
 const cup_room = 34.0
 const belt_radius = 17
 const belt_length = 52.0
@@ -55,7 +55,7 @@ fn choose_helper(layout: Layout, trial: Roll, edit rng: Rng) -> Piece? {
     ball = moving_at(trial, rng.between(1, trial.path.size - 1))
     target = Vector { x: F64(rng.between(60, 420)), y: F64(rng.between(90, 260)) }
     toward = (target - ball.place).with_length(1.0)
-    piece = if ball.velocity.length() > 3.0 and rng.chance(0.85) {
+    piece = if ball.velocity.length() > 2.6 and rng.chance(0.85) {
       plank(ball, toward) else continue
     } else {
       belt(ball, toward)
