@@ -15,6 +15,7 @@ test "a new hole shows the favorite shot failing, and then the miss dropping" {
   expect tab.count(css("#hole-2 .ghost-ball.miss.sinking")) == 1
 
   wait(2s)
+  expect caption(tab) == "Hit that miss again for a hole in one."
   expect tab.count(css(".ghost-ball")) == 0 and tab.count(css("#hole-2 .trail")) == 0
 }
 

@@ -28,6 +28,9 @@ button:hover { background: #fff }
 
 .sketch { flex: none; width: 64px }
 .outline { fill: #dfe8c4; stroke: #77694a; stroke-width: 9; stroke-linejoin: round }
+.piece { stroke: #a79a78; stroke-linecap: round }
+.water { stroke: #8cc8e2 }
+.sand { stroke: #ecd08c }
 .cup { fill: var(--ink) }
 .route { fill: none; stroke: var(--tone); stroke-width: 13; stroke-linecap: round; stroke-linejoin: round }
 .rest { fill: #fff; stroke: var(--tone); stroke-width: 11 }

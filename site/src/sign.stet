@@ -1,6 +1,6 @@
 // The sign beside each hole, with the greenskeeper's note.
 import icons { Icon }
-import ./drawing { closed_path, trail }
+import ./drawing { closed_path, line, trail }
 import ./game
 import ./hole { Hole }
 import ./layout { Layout, plot_height, plot_width }
@@ -19,7 +19,7 @@ pub view Sign(hole: Hole) {
       if paragraph.exhibit is some(exhibit) {
         <div class="exhibit {exhibit.role.name}">
           if game.layout_of(exhibit.stroke.hole) is some(layout) {
-            <Sketch layout={layout} exhibit={exhibit}/>
+            <Sketch layout={layout} exhibit={exhibit} number={hole.number}/>
           }
           <div>
             <p class="words">{paragraph.text}</p>
@@ -46,8 +46,8 @@ view Watch(hole: Hole, exhibit: Exhibit) {
   </button>
 }
 
-// The stroke as it was first played, on the hole where that was.
-view Sketch(layout: Layout, exhibit: Exhibit) {
+// The stroke as it was first played, on the hole where that was. `number` is the sign's hole.
+view Sketch(layout: Layout, exhibit: Exhibit, number: Int) {
   live rolled = roll(layout, exhibit.stroke.from, exhibit.stroke.shot)
 
   <svg
@@ -56,7 +56,19 @@ view Sketch(layout: Layout, exhibit: Exhibit) {
     role="img"
     aria-label="A sketch of {words.stroke_name(exhibit.stroke)}"
   >
+    <clipPath id="sketch-{number}-{Int(exhibit.role)}">
+      <path d={closed_path(layout.outline)}/>
+    </clipPath>
     <path class="outline" d={closed_path(layout.outline)}/>
+    <g clip-path="url(#sketch-{number}-{Int(exhibit.role)})">
+      for i, piece in layout.pieces key i {
+        <path
+          class="piece {piece.kind.name}"
+          d={line(piece.from, piece.to)}
+          stroke-width={piece.radius * 2}
+        />
+      }
+    </g>
     <circle class="cup" cx={layout.cup.x} cy={layout.cup.y} r="17"/>
     <path class="route" d={trail(@rolled, @rolled.path.size - 1)}/>
     <circle class="rest" cx={@rolled.end.x} cy={@rolled.end.y} r="20"/>

@@ -1,4 +1,5 @@
 // How shots, strokes and scores are put into words.
+import ./design { Plan }
 import ./hole { Hole, most_strokes }
 import ./physics { Ending, Shot }
 import ./stroke { Stroke }
@@ -42,11 +43,17 @@ pub fn verdict(hole: Hole) -> Text {
 pub fn situation(hole: Hole) -> Text {
   if hole.is_finished() { return "{verdict(hole)}. The greenskeeper is taking notes…" }
 
-  last = hole.strokes.last() else return "Drag back from anywhere on the green, and let go."
+  last = hole.strokes.last() else return on_the_tee(hole.design.plan)
   next = if last.number + 1 == most_strokes { "Last stroke." } else { "Stroke {last.number + 1}." }
   match last.ending {
     :water => "Splash. The ball goes back to where it was. {next}"
     :sand => "In the sand, so hit it harder. {next}"
     else => next
   }
+}
+
+table on_the_tee(plan: Plan) -> Str {
+  :opening     => "Drag back from anywhere on the green, and let go."
+  :plain(_)    => "No tricks on this one."
+  :tailored(_) => "Hit that miss again for a hole in one."
 }
