@@ -33,7 +33,10 @@ pub fn putt() {
 }
 
 pub fn press(event: PointerEvent) {
-  if event.button != 0 or @drag is not none or not game.can_putt { return }
+  // The same pointer starts over, since its release may have been lost to a context menu.
+  is_second_finger = @drag is some(held) and held.pointer != event.id
+  if event.button != 0 or is_second_finger or not game.can_putt { return }
+
   @drag = Drag { pointer: event.id, pull: Pull { from: place_of(event), to: place_of(event) } }
 }
 

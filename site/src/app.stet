@@ -10,13 +10,19 @@ import ./scoreboard { Scoreboard }
 import ./tools { Tools }
 import ./words
 
+live caption: Text = if game.is_rolling {
+  ""
+} else if game.is_save_unreadable {
+  "Your saved round couldn't be read, so this is a new one."
+} else {
+  replays.commentary else words.situation(game.current)
+}
+
 view Page() {
   <main class="club light" on.keydown={keys.press(event)}>
     <header><h1>"The Round That Never Ends"</h1></header>
     <Course/>
-    <p class="caption" role="status">
-      if not game.is_rolling { {replays.commentary else words.situation(game.current)} }
-    </p>
+    <p class="caption" role="status">{@caption}</p>
     <Scoreboard/>
     <Controls/>
     <aside><Notebook/></aside>

@@ -1,5 +1,6 @@
 import test_tabs { css, wait }
-import ./player { ball, caption, line_up, putt, start }
+import ./golfers { Style }
+import ./player { resume, ball, caption, line_up, putt, start }
 
 with test_tabs
 
@@ -47,4 +48,27 @@ test "the page fits a phone, and the notebook is a button away" {
   expect not tab.is_visible("The greenskeeper's notebook")
   tab.click("Notebook")
   expect tab.is_visible("The greenskeeper's notebook")
+}
+
+test "the round goes on when it can't be saved, and the player is told" {
+  tab = start()
+  tab.set_storage_full(true)
+  putt(tab, 0, 20)
+  expect ball(tab) == "translate(240.0 419.0)"
+  expect tab.has_text(css("body"), "couldn't be saved")
+}
+
+test "a damaged round is put aside, and the player is told" {
+  tab = start()
+  tab.store(:local, "round", `{"holes":[]}`)
+  tab.reload()
+  expect caption(tab) == "Your saved round couldn't be read, so this is a new one."
+  putt(tab, 0, 20)
+  expect caption(tab) == "Stroke 2."
+  expect tab.stored(:local, "round.unread") == `{"holes":[]}`
+}
+
+test "no run of clicks, keys and reloads breaks the page" {
+  set_time_limit(120s)
+  resume(Style.wild.play(3)).run_random_steps(40)
 }

@@ -24,6 +24,7 @@ pub live current = @holes[@holes.size - 1]
 pub live log = @holes.flat_map(hole => hole.strokes)
 pub live ball = if @rolling is none { @current.ball().vector() } else { @rolling_place }
 pub live is_rolling = @rolling is not none
+pub live is_save_unreadable = @saved.is_unreadable
 pub live can_putt = not @is_rolling and not @current.is_finished()
 
 pub fn layout_of(hole: Int) -> Layout? { @holes.get(hole - 1)?.design.layout }

@@ -1,5 +1,8 @@
 // Rolls a ball. Nothing here depends on chance or the clock, so the same shot from the same place
 // always does the same thing. The player's strokes and the greenskeeper's replays both use `roll`.
+//
+// A saved round's replays are checked again when it's read, so a change to how the ball rolls can
+// make people's rounds unreadable. round.tests reads an old one to catch that.
 import json { Json }
 import ./geometry { Point, Segment, Vector, heading }
 import ./layout { Kind, Layout, Rail, Side }

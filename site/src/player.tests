@@ -21,7 +21,7 @@ pub fn caption(tab: BrowserTab) -> Text { tab.texts(css(".caption")).join("") }
 pub fn putt(tab: BrowserTab, aim: Int, power: Int) {
   line_up(tab, aim, power)
   tab.click("Putt")
-  while caption(tab).is_empty() { wait(100ms) }
+  while caption(tab).is_empty() { wait(300ms) }
 }
 
 pub fn ball(tab: BrowserTab) -> Text? { tab.attribute(css(".ball.yours"), "transform") }

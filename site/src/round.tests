@@ -74,3 +74,15 @@ test "most holes have no belt, and no straight line to the cup" {
   expect holes.count(hole => hole.design.layout.pieces.any(it => it.kind == :belt)) < 15
   expect holes.count(hole => has_straight_ace(hole.design.layout)) < 8
 }
+
+const saved_round: [u8] = embed "saved_round.json"
+
+test "a round that the first version saved is still read, and its strokes still roll the same" {
+  round = json.decode<Round>(saved_round)
+  expect round.holes.size == 7
+  for hole in round.holes {
+    for it in hole.strokes {
+      expect Stroke.played(hole.design.layout, it.hole, it.number, it.from, it.shot) == it
+    }
+  }
+}
