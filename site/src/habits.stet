@@ -44,7 +44,12 @@ fn degrees_off_line(stroke: Stroke) -> Int {
 pub fn Habit.count_in(self, strokes: [Stroke]) -> Int { strokes.count(it => @shows_in(it)) }
 
 // The end of the log, which is all that the greenskeeper remembers.
-pub fn recent(log: [Stroke]) -> [Stroke] { log[max(log.size - memory, 0)..] }
+pub fn recent(log: [Stroke]) -> [Stroke] {
+  claim result.size == min(log.size, 8)
+  claim every i, stroke in result { stroke == log[log.size - result.size + i] }
+
+  log[max(log.size - memory, 0)..]
+}
 
 // Whether a habit shows often enough to count, and no other shows more often.
 pub fn Habit.is_favorite_in(self, strokes: [Stroke]) -> Bool {

@@ -3,7 +3,7 @@ import json { Json }
 import ./design { Design }
 import ./greenskeeper { design_hole, is_honest }
 import ./hole { Hole, most_strokes }
-import ./physics { Shot }
+import ./physics { Shot, roll }
 import ./stroke { Stroke }
 
 pub type Round { pub readonly holes: List<Hole> }
@@ -15,6 +15,10 @@ pub type Round { pub readonly holes: List<Hole> }
     @holes.size >= (old @holes).size and every i, hole in old @holes {
       @holes[i].design == hole.design and (if hole.is_finished() { @holes[i] == hole })
     }
+  }
+  // Nor is a stroke ever taken back, even on the hole that's in play.
+  claim every method {
+    every i, hole in old @holes { @holes[i].strokes.starts_with(hole.strokes) }
   }
   // A new hole only cites what was already in the log.
   claim every method {
@@ -40,6 +44,16 @@ pub fn Round.play(edit self, shot: Shot) -> Stroke? {
     stroke.shot == shot
       and stroke.from == (old self).current().ball()
       and @current().strokes == (old self).current().strokes + [stroke]
+  }
+
+  // The log has what really happened to the ball on this hole.
+  claim if result is some(stroke) {
+    stroke.ending == roll(@current().design.layout, stroke.from, shot).ending
+  }
+
+  // The sign never makes an empty promise: the miss that it names is a hole in one.
+  claim if @current().design.plan is :tailored(brief) and shot == brief.miss.shot {
+    if (old self).current().strokes.is_empty() { @current().is_holed() and @current().score() == 1 }
   }
 
   edit hole = @holes[@holes.size - 1]

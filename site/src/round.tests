@@ -1,6 +1,7 @@
 import ./builder { has_straight_ace }
 import ./golfers { Style }
 import ./habits { Habit }
+import ./physics { most_steps }
 import ./samples { at }
 
 fn tap() -> Shot { Shot { aim: 0, power: 2 } }
@@ -83,6 +84,16 @@ test "a round that the first version saved is still read, and its strokes still 
   for hole in round.holes {
     for it in hole.strokes {
       expect Stroke.played(hole.design.layout, it.hole, it.number, it.from, it.shot) == it
+    }
+  }
+}
+
+test "in real rounds, no ball leaves the rails or is still rolling when its time is up" {
+  for hole in each(Style.all).play(25, seed: 2).holes {
+    layout = hole.design.layout
+    for stroke in hole.strokes {
+      expect layout.encloses(stroke.rest.vector())
+      expect roll(layout, stroke.from, stroke.shot).path.size <= most_steps
     }
   }
 }
