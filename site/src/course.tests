@@ -15,6 +15,7 @@ test "a finished hole stays on the map with its score and its strokes, below the
   expect tab.texts(css("#hole-1 .medal")) == ["3 Par"]
   expect tab.texts(css("#hole-1 .trail text")) == ["1", "2"]
   expect tab.attribute(css("#hole-1 .trail g", text: "1"), "transform") == "translate(146.0 177.9)"
+  expect tab.attribute(css("#hole-1 .trail g", text: "2"), "transform") == "translate(190.7 154.2)"
   expect tab.count(css("#hole-2 .ball.yours")) == 1 and tab.count(css("#hole-1 .ball.yours")) == 0
 }
 

@@ -1,5 +1,6 @@
 import ./golfers { Style }
 import ./layout { Piece, Side }
+import ./samples { stroke_in_box }
 
 fn is_canal(hole: Hole, side: Side) -> Bool {
   hole.design.layout.rails().filter(rail => rail.side == side).all(rail => {
@@ -30,4 +31,17 @@ test "each charge goes with its own remedy" {
     "left it short: I've laid sand across the green",
     "aimed straight at the flag: I've put a windmill in the way",
   ]
+}
+
+test "a miss is described by what went wrong with it" {
+  wide = stroke_in_box(10, 45)
+  misses = [
+    Stroke { ..wide, ending: :water },
+    Stroke { ..wide, ending: :sand },
+    stroke_in_box(10, 20),
+    stroke_in_box(10, 90),
+    wide,
+  ]
+  expect misses.map(miss => mishap(miss))
+    == ["found the water", "found the sand", "came up short", "overdid it", "missed the cup"]
 }

@@ -13,6 +13,8 @@ test "a new hole shows the favorite shot failing, and then the miss dropping" {
   expect tab.count(css("#hole-2 .ghost-ball.favorite")) == 1
   expect becomes_true(10s, () => caption(tab) == "Your miss from hole 1, stroke 1… In the cup.")
   expect tab.count(css("#hole-2 .ghost-ball.miss.sinking")) == 1
+  (ghost, cup) = (tab.bounding_box(css(".ghost-ball .head")), tab.bounding_box(css("#hole-2 .rim")))
+  expect ghost.overlaps(cup)
 
   wait(2s)
   expect caption(tab) == "Hit that miss again for a hole in one."
