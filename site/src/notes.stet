@@ -43,7 +43,7 @@ pub data Exhibit { role: Role, stroke: Stroke }
 pub fn paragraphs(hole: Hole) -> List<Paragraph> {
   match hole.design.plan {
     :opening => [
-      Paragraph { text: "Welcome. This is the only hole that I built before I met you." },
+      Paragraph { text: "Welcome to the club. I built this hole before I met you." },
       Paragraph {
         text: "Play it any way you like. I'll be watching. The next one will block your favorite habit, and make one of your misses perfect.",
       },
