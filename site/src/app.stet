@@ -6,9 +6,16 @@ import ./green { Textures }
 import ./keys
 import ./notebook { Notebook }
 import ./replays
+import ./round { Round }
 import ./scoreboard { Scoreboard }
+import ./sound
 import ./tools { Tools }
 import ./words
+
+// No handler, action or task can write the saved round except by making a move in it, or start
+// another. So what round.stet claims of a round's methods holds of the page too.
+claim never uses Storage.set except [game.save, sound.toggle]
+claim never uses Round.new
 
 live caption: Text = if game.is_rolling {
   ""

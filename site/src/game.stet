@@ -5,11 +5,14 @@ import ./hole { Hole }
 import ./layout { Layout }
 import ./physics { Ending, Shot, roll }
 import ./playback { play_back }
-import ./round { Round }
+import ./round { Move, Round }
 import ./sound
 import ./stroke { Stroke }
 
-live saved = storage.slot("round", Round(), on.outside_change: forget_rolling())
+// This is a constant so that app.stet can claim that the running page never makes a round.
+const first_visit = Round()
+
+live saved = storage.slot("round", first_visit, on.outside_change: forget_rolling())
 
 // A stroke is saved as it's struck, so a reload can't take it back. Until its ball has stopped,
 // it's kept here and left out of what's shown.
@@ -37,10 +40,14 @@ fn without_stroke(take all: List<Hole>, hidden: Stroke?) -> List<Hole> {
   all
 }
 
+// This is the only code that may write the saved round, as a claim in app.stet says. It takes a
+// move and not a closure, so that whatever the page does is one of the round's own methods.
+fn save(move: Move) -> Stroke? { @saved.change(round => round.make(move)) }
+
 pub action putt(shot: Shot) {
   skip if running
 
-  stroke = @saved.change(round => round.play(shot)) else return
+  stroke = save(:putt(shot)) else return
   rolled = roll(@saved.value.holes[stroke.hole - 1].design.layout, stroke.from, shot)
   @rolling = stroke
   @rolling_place = stroke.from.vector()
@@ -67,7 +74,7 @@ task walk_on {
 
   await sleep(1800ms)
   unveil()
-  @saved.change(round => round.walk_on())
+  _ = save(:walk_on)
 }
 
 // This runs for as long as a new hole takes to appear.

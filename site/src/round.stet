@@ -36,6 +36,20 @@ pub fn Round.current(self) -> read Hole { @holes[@holes.size - 1] }
 // Every stroke of the round, in order.
 pub fn Round.log(self) -> List<Stroke> { @holes.flat_map(hole => hole.strokes) }
 
+// All that the page can do to a round. A new kind of move has to keep the claims above.
+pub type Move = putt(Shot) | walk_on
+
+// Returns the stroke, if the move played one.
+pub fn Round.make(edit self, move: Move) -> Stroke? {
+  match move {
+    :putt(shot) => @play(shot)
+    :walk_on => {
+      @walk_on()
+      none
+    }
+  }
+}
+
 // Plays a shot from where the ball lies. This is none if the hole is finished.
 pub fn Round.play(edit self, shot: Shot) -> Stroke? {
   claim (result is none) == (old self).current().is_finished()

@@ -1,0 +1,86 @@
+import json
+import random
+import test_tabs { BrowserTab, css, wait }
+import ./golfers { Style }
+import ./player { putt, resume, start }
+
+with test_tabs
+
+// Plays out the hole both on the page and in `round`, and waits for the next. Copying the miss that
+// the sign names keeps these tests short.
+fn play_hole(tab: BrowserTab, edit round: Round) {
+  var rng = random.new(round.holes.size)
+  while not round.current().is_finished() {
+    hole = round.current()
+    shot = hole.design.brief()?.miss.shot else Style.steady.shot(hole, edit rng)
+    _ = round.play(shot)
+    putt(tab, shot.aim, shot.power)
+  }
+
+  round.walk_on()
+  wait(2s)
+}
+
+test "past the eighteenth hole, the page has saved every stroke that was played and nothing else" {
+  set_time_limit(120s)
+  var round = Round()
+  tab = start()
+  for _ in 0..20 {
+    play_hole(tab, edit round)
+    expect tab.stored(:local, "round") == json.encode(round)
+  }
+}
+
+test "a long round is carried on from where it was, and its score counts every hole" {
+  set_time_limit(120s)
+  var round = Style.steady.play(99)
+  tab = resume(round)
+  for _ in 0..2 { play_hole(tab, edit round) }
+  expect tab.stored(:local, "round") == json.encode(round)
+
+  var strokes = 0, par = 0
+  for hole in round.holes[..101] {
+    strokes += if hole.strokes.any(it => it.ending == :holed) { hole.strokes.size } else { 9 }
+    par += if hole.design.plan is :plain(_) { 2 } else { 3 }
+  }
+
+  expect tab.texts(css(".scoreboard dd"))[2] == "+{strokes - par}"
+  tab.click("Scorecard")
+  expect tab.texts(css(".total")) == ["{strokes} strokes over 101 holes, against a par of {par}."]
+}
+
+test "holes that are finished while the store is full are kept, and saved once there's room" {
+  set_time_limit(120s)
+  var round = Round()
+  tab = start()
+  play_hole(tab, edit round)
+  saved_before = tab.stored(:local, "round")
+
+  tab.set_storage_full(true)
+  for _ in 0..2 { play_hole(tab, edit round) }
+  expect tab.stored(:local, "round") == saved_before
+  expect tab.texts(css(".scoreboard dd"))[0] == "4 of ∞"
+
+  tab.set_storage_full(false)
+  play_hole(tab, edit round)
+  expect tab.stored(:local, "round") == json.encode(round)
+}
+
+test "the one other thing that's saved, the mute button, leaves the round alone" {
+  round = Style.steady.play(2)
+  tab = resume(round)
+  tab.click("Mute")
+  tab.click("Unmute")
+  expect tab.stored(:local, "round") == json.encode(round)
+}
+
+test "a tab that was hidden while another played on doesn't put its old round back" {
+  set_time_limit(120s)
+  var round = Round()
+  (stale, playing) = (start(), start())
+  stale.hide()
+  for _ in 0..2 { play_hole(playing, edit round) }
+  stale.show()
+  play_hole(stale, edit round)
+  expect playing.stored(:local, "round") == json.encode(round)
+}
