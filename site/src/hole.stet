@@ -9,6 +9,17 @@ pub const most_strokes = 8
 
 pub data Hole is Json { number: Int, design: Design, strokes: List<Stroke> = [] }
 
+// Whether a stroke is numbered by its place, was played from where the one before it left the ball,
+// and says what really happened on this hole.
+pub spec fn Hole.logs_truly(self, index: Int) -> Bool {
+  stroke = @strokes.get(index) else return false
+  lay = if @strokes.get(index - 1) is some(before) { before.rest } else { @design.layout.tee }
+  stroke.hole == @number
+    and stroke.number == index + 1
+    and stroke.from == lay
+    and stroke.is_true_to(@design.layout)
+}
+
 pub fn Hole.is_holed(self) -> Bool { @strokes.last()?.ending == some(:holed) }
 
 pub fn Hole.is_finished(self) -> Bool { @is_holed() or @strokes.size >= most_strokes }

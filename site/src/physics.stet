@@ -49,7 +49,30 @@ data Ball { place: Vector, velocity: Vector, bank: Side? = none }
 // A piece, with its measurements converted once for the whole roll.
 data Shape { kind: Kind, spine: Segment, radius: F64 }
 
+spec fn is_in(kind: Kind, layout: Layout, place: Vector) -> Bool {
+  any piece in layout.pieces {
+    piece.kind == kind and piece.spine().distance_to(place) < F64(piece.radius)
+  }
+}
+
 pub fn roll(layout: Layout, from: Point, shot: Shot) -> Roll {
+  claim 2 <= result.path.size <= most_steps + 1
+  claim identical(result.path[0], from.vector())
+  claim identical(result.path[result.path.size - 1], result.end)
+
+  // Nobody is said to have banked unless the ball hit something, or off a side that has no rail.
+  claim if result.bank is some(side) {
+    not result.knocks.is_empty() and any rail in layout.rails() { rail.side == side }
+  }
+
+  // A ball only drops at the cup, and only ends in a hazard where the hole has one.
+  claim match result.ending {
+    :holed => result.end.distance_to(layout.cup.vector()) < cup_radius
+    :water => is_in(:water, layout, result.end)
+    :sand => is_in(:sand, layout, result.end)
+    :green => not is_in(:water, layout, result.end) and not is_in(:sand, layout, result.end)
+  }
+
   rails = layout.rails()
   shapes =
     layout.pieces.map(it => Shape { kind: it.kind, spine: it.spine(), radius: F64(it.radius) })

@@ -20,6 +20,16 @@ pub type Round { pub readonly holes: List<Hole> }
   claim every method {
     every i, hole in old @holes { @holes[i].strokes.starts_with(hole.strokes) }
   }
+  // Whichever move adds a stroke, the log says what happened. A new hole has no strokes.
+  claim every method {
+    every i, hole in @holes {
+      if (old @holes).get(i) is some(before) {
+        every index in before.strokes.size..hole.strokes.size { hole.logs_truly(index) }
+      } else {
+        hole.strokes.is_empty()
+      }
+    }
+  }
   // A new hole only cites what was already in the log.
   claim every method {
     every i in (old @holes).size..@holes.size { is_honest(@holes[i].design.plan, (old self).log()) }
@@ -28,6 +38,9 @@ pub type Round { pub readonly holes: List<Hole> }
 pub Round is Json
 
 pub fn Round.new() -> Round {
+  claim result.holes.size == 1 and result.current().strokes.is_empty()
+  claim result.current().design.plan == :opening
+
   Round { holes: [Hole { number: 1, design: Design.opening() }] }
 }
 

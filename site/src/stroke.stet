@@ -19,11 +19,23 @@ pub data Stroke is Json {
   rest: Point,
 }
 
+// Whether every measurement in a stroke is what its shot really does on a layout.
+pub spec fn Stroke.is_true_to(self, layout: Layout) -> Bool {
+  happened = roll(layout, @from, @shot)
+  to_cup = layout.cup.vector() - @from.vector()
+  @ending == happened.ending
+    and @bank == happened.bank
+    and @rolled == whole(happened.length())
+    and @cup_distance == whole(to_cup.length())
+    and @cup_bearing == whole(to_cup.bearing())
+    and @rest == (if @ending == :water { @from } else { happened.end.point() })
+}
+
 // Plays a shot, and writes down what happened.
 pub fn Stroke.played(layout: Layout, hole: Int, number: Int, from: Point, shot: Shot) -> Stroke {
   claim result.hole == hole and result.number == number
   claim result.from == from and result.shot == shot
-  claim result.ending == roll(layout, from, shot).ending
+  claim result.is_true_to(layout)
 
   rolled = roll(layout, from, shot)
   to_cup = layout.cup.vector() - from.vector()
