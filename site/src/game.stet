@@ -1,11 +1,10 @@
 // The saved round, and the ball that's rolling in it.
 import storage
 import ./geometry { Vector }
-import ./hole { Hole }
 import ./layout { Layout }
 import ./physics { Ending, Shot, roll }
 import ./playback { play_back }
-import ./round { Move, Round }
+import ./round { Move, Round, log_of }
 import ./sound
 import ./stroke { Stroke }
 
@@ -22,23 +21,15 @@ var rolling_place = Vector {}
 // This is set for a moment while the ball disappears into the cup or the water.
 pub var sinking: Ending? = none
 
-pub live holes = without_stroke(@saved.value.holes, @rolling)
+pub live holes = @saved.value.holes_before(@rolling)
 pub live current = @holes[@holes.size - 1]
-pub live log = @holes.flat_map(hole => hole.strokes)
+pub live log = log_of(@holes)
 pub live ball = if @rolling is none { @current.ball().vector() } else { @rolling_place }
 pub live is_rolling = @rolling is not none
 pub live is_save_unreadable = @saved.is_unreadable
 pub live can_putt = not @is_rolling and not @current.is_finished()
 
 pub fn layout_of(hole: Int) -> Layout? { @holes.get(hole - 1)?.design.layout }
-
-fn without_stroke(take all: List<Hole>, hidden: Stroke?) -> List<Hole> {
-  if hidden is some(stroke) and edit all.get(stroke.hole - 1) is some(hole) {
-    hole.strokes.truncate(stroke.number - 1)
-  }
-
-  all
-}
 
 // This is the only code that may write the saved round, as a claim in app.stet says. It takes a
 // move and not a closure, so that whatever the page does is one of the round's own methods.

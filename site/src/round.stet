@@ -47,7 +47,48 @@ pub fn Round.new() -> Round {
 pub fn Round.current(self) -> read Hole { @holes[@holes.size - 1] }
 
 // Every stroke of the round, in order.
-pub fn Round.log(self) -> List<Stroke> { @holes.flat_map(hole => hole.strokes) }
+pub fn Round.log(self) -> List<Stroke> {
+  claim is_log_of(result, @holes)
+
+  log_of(@holes)
+}
+
+// The page gathers the holes that it's showing with this too.
+pub fn log_of(holes: [Hole]) -> List<Stroke> {
+  claim is_log_of(result, holes)
+
+  holes.flat_map(hole => hole.strokes)
+}
+
+// Each hole's strokes come straight after those of the holes before it, and there's nothing else.
+spec fn is_log_of(log: [Stroke], holes: [Hole]) -> Bool {
+  log.size == strokes_on(holes) and every i, hole in holes {
+    every index, stroke in hole.strokes { log.get(strokes_on(holes[..i]) + index) == some(stroke) }
+  }
+}
+
+spec fn strokes_on(holes: [Hole]) -> Int { holes.sum(hole => hole.strokes.size) }
+
+// The holes as the page shows them, which is without a stroke whose ball is still rolling.
+pub fn Round.holes_before(self, rolling: Stroke?) -> List<Hole> {
+  claim result.size == @holes.size
+  claim every i, hole in @holes {
+    if rolling is some(stroke) and stroke.hole == hole.number {
+      result[i] == Hole { ..hole, strokes: result[i].strokes }
+        and hole.strokes.starts_with(result[i].strokes)
+        and result[i].strokes.size == min(hole.strokes.size, stroke.number - 1)
+    } else {
+      result[i] == hole
+    }
+  }
+
+  var shown = copy @holes
+  if rolling is some(stroke) and edit shown.get(stroke.hole - 1) is some(hole) {
+    hole.strokes.truncate(stroke.number - 1)
+  }
+
+  shown
+}
 
 // All that the page can do to a round. A new kind of move has to keep the claims above.
 pub type Move = putt(Shot) | walk_on

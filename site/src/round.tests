@@ -15,6 +15,16 @@ test "each stroke is played from where the last one stopped" {
   expect round.current().score() == 2
 }
 
+test "a long round's log has every stroke once, in the order that they were played" {
+  round = Style.wild.play(50)
+  var played = List<(Int, Int)>()
+  for hole in 1..=50 {
+    for number in 1..=round.holes[hole - 1].strokes.size { played.push((hole, number)) }
+  }
+
+  expect played.size > 200 and round.log().map(it => (it.hole, it.number)) == played
+}
+
 test "nobody walks on from a hole that isn't finished" {
   var round = Round()
   _ = round.play(tap())
