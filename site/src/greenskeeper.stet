@@ -2,7 +2,7 @@
 import random
 import ./builder
 import ./design { Block, Brief, Design, Plan }
-import ./habits { Habit, recent }
+import ./habits { Habit, is_leading, recent }
 import ./stroke { Stroke }
 
 const most_misses_tried = 4
@@ -24,6 +24,7 @@ spec fn cites_truly(block: Block, studied: [Stroke]) -> Bool {
     and block.evidence.size >= 2
     and block.evidence.has(block.favorite)
     and every other: Habit { other.count_in(studied) <= block.evidence.size }
+    and is_leading(block.habit, studied)
 }
 
 // `spent` has the misses that earlier holes were built for, since each gets only one.
@@ -63,6 +64,14 @@ fn promising_misses(log: [Stroke], spent: [Stroke], habit: Habit?) -> List<Strok
 
 // The favorite shots that are least like the miss are the easiest to trap.
 fn possible_blocks(studied: [Stroke], favorite_habit: Habit?, miss: Stroke) -> List<Block?> {
+  proved require if favorite_habit is some(it) {
+    it.count_in(studied) >= 2 and is_leading(it, studied)
+  }
+
+  claim every choice in result {
+    if choice is some(block) { cites_truly(block, studied) } else { favorite_habit is none }
+  }
+
   habit = favorite_habit else return [none]
   evidence = studied.filter(stroke => habit.shows_in(stroke))
   favorites = evidence

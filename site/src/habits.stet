@@ -25,7 +25,53 @@ const too_short = 25
 const tap_in = 100
 const straight_degrees = 4
 
+// The table of habits in README.md, with its own numbers. A point of power is worth ten units.
+pub spec fn is_sighting(habit: Habit, stroke: Stroke) -> Bool {
+  spare = 10 * stroke.shot.power - stroke.cup_distance
+  turn = (stroke.shot.aim - stroke.cup_bearing).floor_mod(360)
+  match habit {
+    :banks_left => stroke.bank is some(:left)
+    :banks_right => stroke.bank is some(:right)
+    :hits_hard => stroke.ending != :holed and spare >= 250
+    :falls_short => stroke.ending is not :holed | :water
+      and spare <= -25
+      and stroke.cup_distance - stroke.rolled >= 25
+    :goes_straight => stroke.cup_distance >= 100 and (turn <= 4 or turn >= 356)
+  }
+}
+
+// Where each habit stands in that table.
+spec fn row_of(habit: Habit) -> Int {
+  match habit {
+    :banks_left => 1
+    :banks_right => 2
+    :hits_hard => 3
+    :falls_short => 4
+    :goes_straight => 5
+  }
+}
+
+// Whether a habit shows more often than every other, or ties only with those that are lower down.
+pub spec fn is_leading(habit: Habit, strokes: [Stroke]) -> Bool {
+  every other: Habit {
+    other.count_in(strokes) < habit.count_in(strokes)
+      or (other.count_in(strokes) == habit.count_in(strokes) and row_of(habit) <= row_of(other))
+  }
+}
+
+// Nobody is accused of a fault in a putt that dropped, or of opposite faults in one stroke.
+pub proof fn accusations_are_fair(stroke: Stroke) {
+  claim if stroke.ending == :holed {
+    not is_sighting(:hits_hard, stroke) and not is_sighting(:falls_short, stroke)
+  }
+
+  claim not (is_sighting(:hits_hard, stroke) and is_sighting(:falls_short, stroke))
+  claim not (is_sighting(:banks_left, stroke) and is_sighting(:banks_right, stroke))
+}
+
 pub fn Habit.shows_in(self, stroke: Stroke) -> Bool {
+  claim result == is_sighting(self, stroke)
+
   reach = stroke.shot.power * reach_per_power
   match self {
     :banks_left => stroke.bank == some(:left)
@@ -41,7 +87,11 @@ fn degrees_off_line(stroke: Stroke) -> Int {
   ((stroke.shot.aim - stroke.cup_bearing + 180).floor_mod(360) - 180).abs()
 }
 
-pub fn Habit.count_in(self, strokes: [Stroke]) -> Int { strokes.count(it => @shows_in(it)) }
+pub fn Habit.count_in(self, strokes: [Stroke]) -> Int {
+  claim result == strokes.count(it => is_sighting(self, it))
+
+  strokes.count(it => @shows_in(it))
+}
 
 // The end of the log, which is all that the greenskeeper remembers.
 pub fn recent(log: [Stroke]) -> [Stroke] {
@@ -59,8 +109,7 @@ pub fn Habit.is_favorite_in(self, strokes: [Stroke]) -> Bool {
 
 pub fn favorite(strokes: [Stroke]) -> Habit? {
   claim if result is some(habit) {
-    habit.count_in(strokes) >= 2
-      and every other: Habit { other.count_in(strokes) <= habit.count_in(strokes) }
+    habit.count_in(strokes) >= 2 and is_leading(habit, strokes)
   } else {
     every habit: Habit { habit.count_in(strokes) < 2 }
   }

@@ -51,3 +51,22 @@ test "only the last eight strokes are remembered" {
   expect recent(log).map(it => it.number) == [4, 5, 6, 7, 8, 9, 10, 11]
   expect recent(log[..3]).size == 3
 }
+
+test "of any two habits that tie, the one that's higher in the table wins" {
+  examples = [
+    stroke_in_box(-45, 50),
+    stroke_in_box(45, 50),
+    stroke_in_box(10, 65),
+    stroke_in_box(10, 20),
+    stroke_in_box(0, 45),
+  ]
+  table: List<Habit> = [:banks_left, :banks_right, :hits_hard, :falls_short, :goes_straight]
+  for higher in 0..5 {
+    for lower in higher + 1..5 {
+      (first, second) = (examples[higher], examples[lower])
+      expect favorite([first, first, second, second]) == some(table[higher])
+      expect favorite([second, second, first, first]) == some(table[higher])
+      expect favorite([first, second, first, second, second]) == some(table[lower])
+    }
+  }
+}
