@@ -27,6 +27,14 @@ spec fn cites_truly(block: Block, studied: [Stroke]) -> Bool {
     and is_leading(block.habit, studied)
 }
 
+spec fn unspent_misses(log: [Stroke], spent: [Stroke]) -> [Stroke] {
+  log.filter(it => it.ending != :holed and not spent.has(it))
+}
+
+spec fn newer_than(miss: Stroke, strokes: [Stroke]) -> Int {
+  strokes.count(it => it.hole > miss.hole)
+}
+
 // `spent` has the misses that earlier holes were built for, since each gets only one.
 pub fn design_hole(number: Int, log: [Stroke], spent: [Stroke]) -> Design {
   claim is_honest(result.plan, log)
@@ -34,13 +42,22 @@ pub fn design_hole(number: Int, log: [Stroke], spent: [Stroke]) -> Design {
   claim if result.plan is :tailored(brief) { not spent.has(brief.miss) }
   claim (result.plan == :plain(:no_miss)) == log.all(it => it.ending == :holed or spent.has(it))
 
+  // A miss is only passed over for an older hole's if it was tried, and four at most are tried.
+  claim if result.plan is :tailored(brief) {
+    newer_than(brief.miss, unspent_misses(log, spent)) < 4
+  }
+
   studied = recent(log)
   habit = habits.favorite(studied)
   misses = promising_misses(log, spent, habit)
   if misses.is_empty() { return Design.plain(number, :no_miss) }
 
   var rng = random.new(seed(number, studied))
-  for miss in misses[..min(misses.size, most_misses_tried)] {
+  for tried, miss in misses[..min(misses.size, most_misses_tried)] {
+    prove newer_than(miss, misses[tried..]) == 0
+    prove newer_than(miss, misses)
+      == newer_than(miss, misses[..tried]) + newer_than(miss, misses[tried..])
+    prove newer_than(miss, unspent_misses(log, spent)) <= tried
     for block in possible_blocks(studied, habit, miss) {
       if builder.build(Brief { miss, block }, edit rng) is some(design) { return design }
     }
@@ -51,6 +68,11 @@ pub fn design_hole(number: Int, log: [Stroke], spent: [Stroke]) -> Design {
 
 // The last hole's misses come first. Among those, the best is a firm one that's free of the habit.
 fn promising_misses(log: [Stroke], spent: [Stroke], habit: Habit?) -> List<Stroke> {
+  claim is_permutation(result, unspent_misses(log, spent))
+  claim every later in 0..result.size {
+    every earlier in 0..later { result[earlier].hole >= result[later].hole }
+  }
+
   log
     .filter(stroke => stroke.is_miss() and not spent.has(stroke))
     .sorted_by(

@@ -34,8 +34,29 @@ pub type Round { pub readonly holes: List<Hole> }
   claim every method {
     every i in (old @holes).size..@holes.size { is_honest(@holes[i].design.plan, (old self).log()) }
   }
+  // A miss gets one hole, however long ago that was.
+  claim every method {
+    every i in (old @holes).size..@holes.size {
+      if @holes[i].design.plan is :tailored(brief) { not is_spent(brief.miss, @holes[..i]) }
+    }
+  }
+  // A sign says that no miss was left just when that's so, and only the first greets a stranger.
+  claim every method {
+    every i in (old @holes).size..@holes.size {
+      plan = @holes[i].design.plan
+      plan != :opening
+        and (plan == :plain(:no_miss)) == every stroke in (old self).log() {
+          stroke.ending == :holed or is_spent(stroke, @holes[..i])
+        }
+    }
+  }
 
 pub Round is Json
+
+// Whether one of these holes was built for a miss.
+spec fn is_spent(miss: Stroke, holes: [Hole]) -> Bool {
+  any hole in holes { hole.design.plan is :tailored(brief) and brief.miss == miss }
+}
 
 pub fn Round.new() -> Round {
   claim result.holes.size == 1 and result.current().strokes.is_empty()

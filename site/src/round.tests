@@ -42,13 +42,30 @@ test "after eight strokes the ball is picked up, and the hole scores nine" {
 
 test "playing the chosen miss aces every tailored hole" {
   var round = each(Style.all).play(3)
+  misses = round.log().count(it => it.is_miss())
   while round.current().design.brief() is some(brief) {
+    expect round.holes.size <= misses + 4  // Otherwise a miss has come round again.
     _ = round.play(brief.miss.shot)
     expect round.current().is_holed() and round.current().score() == 1
     round.walk_on()
   }
 
   expect round.holes.size > 4
+}
+
+test "a player who only copies misses gets each one once, however old, and then a plain hole" {
+  var round = each(Style.timid, Style.wild).play(14)
+  misses = round.log().count(it => it.is_miss())
+  for _ in 0..misses {
+    brief = round.current().design.brief() else break
+    _ = round.play(brief.miss.shot)
+    round.walk_on()
+  }
+
+  named = round.holes.filter_map(hole => hole.design.brief()?.miss).map(it => (it.hole, it.number))
+  expect round.holes.size > 30 and Set.of(named).size == named.size
+  expect round.current().design.plan is :plain(_)
+  expect (round.current().design.plan == :plain(:no_miss)) == (named.size == misses)
 }
 
 // No claim says that building ever succeeds, so this does.
