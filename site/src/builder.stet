@@ -61,7 +61,7 @@ fn empty_green(edit rng: Rng) -> Layout {
 // Fills some empty green with obstacles, well away from the replays. The first is tried on the
 // straight line to the cup, so that the miss is the best way there.
 fn decorate(edit layout: Layout, replays: [Roll], edit rng: Rng) {
-  direct = Segment { from: layout.tee.vector(), to: layout.cup.vector() }
+  direct = layout.straight_line()
   pieces_before = layout.pieces.size
   wanted = rng.between(2, 4)
   for attempt in 0..30 {

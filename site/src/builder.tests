@@ -1,4 +1,7 @@
 import ./samples { at, stroke_in_box }
+import ./design { Block }
+import ./habits { Habit }
+import ./remedies { is_remedied }
 import ./layout { plot_height, plot_width }
 import ./physics { Aim, Power, most_steps }
 
@@ -38,5 +41,16 @@ test "a built hole fits its plot, and keeps any ball inside" (
     rolled = roll(layout, ball, shot)
     expect rolled.path.all(place => layout.encloses(place)) and rolled.path.size <= most_steps
     ball = rolled.end.point()
+  }
+}
+
+// Rounds that were saved before designs were checked for this rely on it to be read.
+test "every draft has its habit's own hazard" (habit: Habit, miss: Shot, usual: Shot, seed: u16) {
+  favorite = stroke_in_box(usual.aim, usual.power)
+  block = Block { habit, studied: 2, evidence: [favorite, favorite], favorite }
+  brief = Brief { ..brief_for(miss.aim, miss.power), block }
+  var rng = random.new(seed)
+  for _ in 0..10 {
+    if draft(brief, edit rng) is some(layout) { expect is_remedied(layout, habit) }
   }
 }

@@ -1,9 +1,10 @@
 // A hole's layout together with the reasons for it. A Design can't say anything untrue about its
-// own layout, because the only way to get a tailored one is to pass the replays here.
+// own layout, because the only way to get a tailored one is to pass the checks here.
 import json { Json }
 import ./habits { Habit }
 import ./layout { Layout }
 import ./physics { Roll, roll }
+import ./remedies { has_remedy, is_remedied }
 import ./stock
 import ./stroke { Stroke }
 
@@ -30,6 +31,11 @@ pub type Design { pub readonly layout: Layout, pub readonly plan: Plan }
   claim if @plan is :tailored(brief) and brief.block is some(block) {
     roll(@layout, @layout.tee, block.favorite.shot).ending is :water | :sand
   }
+  // The habit's own hazard, which the sign names, is on the hole.
+  // allow(slow-guard): a hole has about a dozen rails and pieces.
+  claim if @plan is :tailored(brief) and brief.block is some(block) {
+    has_remedy(@layout, block.habit)
+  }
 
 pub Design is Json
 
@@ -45,8 +51,21 @@ pub fn Design.plain(number: Int, excuse: Excuse) -> Design {
 pub fn Design.tailored(layout: Layout, brief: Brief) -> Design? {
   claim if result is some(design) { design.layout == layout and design.plan == :tailored(brief) }
 
+  // A layout that does all that it's asked is never turned down.
+  claim if result is none {
+    brief.miss.ending == :holed
+      or roll(layout, layout.tee, brief.miss.shot).ending != :holed
+      or (brief.block is some(block)
+        and not (has_remedy(layout, block.habit)
+          and roll(layout, layout.tee, block.favorite.shot).ending is :water | :sand))
+  }
+
   if not brief.miss.is_miss() or replay(layout, brief.miss).ending != :holed { return none }
-  if brief.block is some(block) and not is_caught(replay(layout, block.favorite)) { return none }
+  if brief.block is some(block) {
+    if not is_caught(replay(layout, block.favorite)) { return none }
+    if not is_remedied(layout, block.habit) { return none }
+  }
+
   Design { layout, plan: :tailored(brief) }
 }
 

@@ -9,6 +9,10 @@ fn left_bank() -> Block {
   Block { habit: :banks_left, studied: 3, evidence: [favorite, favorite], favorite }
 }
 
+fn canal() -> Piece {
+  Piece { kind: :water, from: at(0, 600), to: at(0, 0), radius: 30 }
+}
+
 test "a layout is accepted if the miss drops" {
   expect Design.tailored(box(), Brief { miss: miss(), block: none }) is not none
 }
@@ -19,9 +23,28 @@ test "a layout is refused if the miss still misses, or never was a miss" {
 }
 
 test "a layout is refused unless it catches the favorite shot" {
-  brief = Brief { miss: miss(), block: left_bank() }
+  // It banked left from beside the rail, but from the tee it stops short of the canal.
+  favorite = stroke_in_box(-60, 10, from: at(30, 570))
+  brief = Brief { miss: miss(), block: Block { ..left_bank(), favorite } }
   expect Design.tailored(box(), brief) is none
-  expect Design.tailored(box(pieces: [Piece.round(:water, at(100, 450), 30)]), brief) is not none
+  expect Design.tailored(box(pieces: [canal()]), brief) is none
+  expect Design.tailored(box(pieces: [canal(), Piece.round(:water, at(130, 510), 30)]), brief)
+    is not none
+}
+
+test "a layout is refused if it catches the favorite shot, but hasn't the habit's own hazard" {
+  brief = Brief { miss: miss(), block: left_bank() }
+  pond = box(pieces: [Piece.round(:water, at(100, 450), 30)])
+  expect is_caught(replay(pond, left_bank().favorite)) and Design.tailored(pond, brief) is none
+  expect Design.tailored(box(pieces: [canal()]), brief) is not none
+}
+
+test "a saved design isn't read if its sign would name the wrong hazard" {
+  brief = Brief { miss: miss(), block: left_bank() }
+  design = Design.tailored(box(pieces: [canal()]), brief) else panic("it's flooded")
+  saved = json.encode(design)
+  expect json.try_decode<Design>(saved) == design
+  expect json.try_decode<Design>(saved.replace("banks_left", "banks_right")) is none
 }
 
 test "a saved design that has been tampered with isn't read" {

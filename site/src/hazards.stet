@@ -65,8 +65,7 @@ pub fn trap(take layout: Layout, habit: Habit, favorite: Stroke, edit rng: Rng) 
 
 // Stands a windmill between the tee and the cup, which is why it has to come after the routing.
 pub fn add_windmill(take layout: Layout, edit rng: Rng) -> Layout? {
-  line = Segment { from: layout.tee.vector(), to: layout.cup.vector() }
-  center = line.at(0.35 + 0.35 * rng.float())
+  center = layout.straight_line().at(0.35 + 0.35 * rng.float())
   if not layout.is_open(center, F64(windmill_radius) + 22.0) { return none }
 
   layout.pieces.push(Piece.round(:windmill, center.point(), windmill_radius))

@@ -1,5 +1,6 @@
 import ./builder
 import ./design { Block, Brief }
+import ./geometry { Segment }
 import ./physics { Aim, Power, Shot, roll }
 import ./samples { at, stroke_in_box }
 

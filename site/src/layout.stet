@@ -33,6 +33,8 @@ pub fn Piece.gap_to(self, place: Vector) -> F64 { @spine().distance_to(place) - 
 // The outline's corners go clockwise.
 pub data Layout is Json { outline: List<Point>, tee: Point, cup: Point, pieces: List<Piece> = [] }
 
+pub fn Layout.straight_line(self) -> Segment { Segment { from: @tee.vector(), to: @cup.vector() } }
+
 // Which side of the green a rail is on, as seen from the tee.
 pub type Side = left | right | far | near
 pub Side is Json

@@ -105,9 +105,13 @@ test "most holes have no belt, and no straight line to the cup" {
 
 const saved_round: [u8] = embed "saved_round.json"
 
+// That one only has flooded rails. This has a lake, sand across the green and a windmill.
+const saved_hazards: [u8] = embed "saved_hazards.json"
+
 test "a round that the first version saved is still read, and its strokes still roll the same" {
-  round = json.decode<Round>(saved_round)
-  expect round.holes.size == 7
+  (saved, holes) = each((saved_round, 7), (saved_hazards, 5))
+  round = json.decode<Round>(saved)
+  expect round.holes.size == holes
   for hole in round.holes {
     for it in hole.strokes {
       expect Stroke.played(hole.design.layout, it.hole, it.number, it.from, it.shot) == it
