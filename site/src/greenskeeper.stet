@@ -77,7 +77,7 @@ fn promising_misses(log: [Stroke], spent: [Stroke], habit: Habit?) -> List<Strok
     .filter(stroke => stroke.is_miss() and not spent.has(stroke))
     .sorted_by(
       stroke => (
-        -stroke.hole,
+        -1 - stroke.hole,  // Unlike a plain minus, this can't overflow.
         habit is some(it) and it.shows_in(stroke),
         -min(stroke.shot.power, 60),
       )

@@ -78,13 +78,14 @@ pub fn Habit.shows_in(self, stroke: Stroke) -> Bool {
     :banks_right => stroke.bank == some(:right)
     :hits_hard => stroke.is_miss() and reach - too_far >= stroke.cup_distance
     :falls_short => stroke.ending is :green | :sand
-      and max(reach, stroke.rolled) + too_short <= stroke.cup_distance
+      and stroke.cup_distance > reach
+      and max(reach, stroke.rolled) <= stroke.cup_distance - too_short
     :goes_straight => stroke.cup_distance >= tap_in and degrees_off_line(stroke) <= straight_degrees
   }
 }
 
 fn degrees_off_line(stroke: Stroke) -> Int {
-  ((stroke.shot.aim - stroke.cup_bearing + 180).floor_mod(360) - 180).abs()
+  ((stroke.shot.aim - stroke.cup_bearing.floor_mod(360) + 180).floor_mod(360) - 180).abs()
 }
 
 pub fn Habit.count_in(self, strokes: [Stroke]) -> Int {

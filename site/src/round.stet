@@ -116,6 +116,23 @@ pub type Move = putt(Shot) | walk_on
 
 // Returns the stroke, if the move played one.
 pub fn Round.make(edit self, move: Move) -> Stroke? {
+  // A move that crashed or hung would do so again after a reload, and that would end the round.
+  claim never panics
+  claim terminates
+
+  // Each move does its own job, so the page can't be left on a finished hole.
+  claim match move {
+    :putt(shot) => @holes.size == (old @holes).size
+      and if (old self).current().is_finished() {
+        result is none
+      } else {
+        result is some(stroke)
+          and stroke.shot == shot
+          and @current().strokes == (old self).current().strokes + [stroke]
+      }
+    :walk_on => result is none and not @current().is_finished()
+  }
+
   match move {
     :putt(shot) => @play(shot)
     :walk_on => {

@@ -119,6 +119,22 @@ test "a round that the first version saved is still read, and its strokes still 
   }
 }
 
+// Each of these used to overflow as the next hole was built, so that there never was one.
+test "the round goes on from a save that has absurd numbers in it" {
+  var round = Round()
+  for _ in 0..8 { _ = round.play(tap()) }
+  (was, now) = each(
+    (`"rolled":20,`, `"rolled":9223372036854775807,`),
+    (`"cup_bearing":0,`, `"cup_bearing":-9223372036854775808,`),
+    (`"hole":1,`, `"hole":-9223372036854775808,`),
+  )
+  expect json.encode(round).contains(was)
+
+  var edited = json.decode<Round>(json.encode(round).replace(was, now))
+  _ = edited.make(:walk_on)
+  expect edited.holes.size == 2
+}
+
 test "in real rounds, no ball leaves the rails or is still rolling when its time is up" {
   for hole in each(Style.all).play(25, seed: 2).holes {
     layout = hole.design.layout
