@@ -2,6 +2,7 @@ import json
 import random
 import test_tabs { BrowserTab, css, wait }
 import ./golfers { Style }
+import ./notes
 import ./player { putt, resume, start }
 
 with test_tabs
@@ -28,6 +29,11 @@ test "past the eighteenth hole, the page has saved every stroke that was played 
   for _ in 0..20 {
     play_hole(tab, edit round)
     expect tab.stored(:local, "round") == json.encode(round)
+
+    // No claim says what's drawn, so each new sign and the last hole's score are read back.
+    (played, next) = (round.holes[round.holes.size - 2], round.current())
+    expect tab.texts(css("#hole-{played.number} .medal b")) == ["{played.score()}"]
+    expect tab.texts(css("#hole-{next.number} .words")) == notes.paragraphs(next).map(it => it.text)
   }
 }
 

@@ -20,13 +20,25 @@ pub spec fn Hole.logs_truly(self, index: Int) -> Bool {
     and stroke.is_true_to(@design.layout)
 }
 
+spec fn has_dropped(strokes: [Stroke]) -> Bool {
+  strokes.size > 0 and strokes[strokes.size - 1].ending == :holed
+}
+
 pub fn Hole.is_holed(self) -> Bool { @strokes.last()?.ending == some(:holed) }
 
-pub fn Hole.is_finished(self) -> Bool { @is_holed() or @strokes.size >= most_strokes }
+pub fn Hole.is_finished(self) -> Bool {
+  claim result == (has_dropped(@strokes) or @strokes.size >= 8)
+
+  @is_holed() or @strokes.size >= most_strokes
+}
 
 pub fn Hole.is_picked_up(self) -> Bool { @is_finished() and not @is_holed() }
 
 pub fn Hole.score(self) -> Int {
+  // Water costs nothing extra, and an eighth stroke that drops scores eight.
+  claim if has_dropped(@strokes) or @strokes.size < 8 { result == @strokes.size }
+  claim if @strokes.size == 8 and not has_dropped(@strokes) { result == 9 }
+
   @strokes.size + (if @is_picked_up() { 1 } else { 0 })
 }
 

@@ -4,6 +4,8 @@ import ./design { Block, Excuse, replay }
 import ./habits { Habit }
 import ./hole { Hole }
 import ./layout { Layout }
+import ./physics { roll }
+import ./remedies
 import ./stroke { Stroke }
 import ./words
 
@@ -40,7 +42,57 @@ pub data Paragraph { text: Text, exhibit: Exhibit? = none }
 pub type Role = favorite | miss
 pub data Exhibit { role: Role, stroke: Stroke }
 
+// Whether a note opens with the block's own habit and its own count.
+spec fn charges_truly(text: Str, block: Block) -> Bool {
+  count = "on {block.evidence.size} of your last {block.studied} strokes, "
+  match block.habit {
+    :banks_left => text.starts_with("You banked left {count}")
+    :banks_right => text.starts_with("You banked right {count}")
+    :hits_hard => text.starts_with("You hit too hard {count}")
+    :falls_short => text.starts_with("You left it short {count}")
+    :goes_straight => text.starts_with("You aimed straight at the flag {count}")
+  }
+}
+
+// Whether it ends by naming something that's really on the hole.
+spec fn boasts_truly(text: Str, layout: Layout) -> Bool {
+  (text.ends_with("flooded the left rail.") and remedies.has_flooded_rail(layout, :left))
+    or (text.ends_with("flooded the right rail.") and remedies.has_flooded_rail(layout, :right))
+    or (text.ends_with("a lake behind the cup.") and remedies.has_lake_behind_cup(layout))
+    or (text.ends_with("sand across the green.") and remedies.has_sand_across(layout))
+    or (text.ends_with("a windmill in the way.") and remedies.has_windmill_in_the_way(layout))
+}
+
+// Whether a paragraph shows this stroke, and names it by its hole and number.
+spec fn presents(paragraph: Paragraph, role: Role, stroke: Stroke, opening: Str) -> Bool {
+  paragraph.exhibit == some(Exhibit { role, stroke })
+    and paragraph.text.starts_with("{opening} hole {stroke.hole}, stroke {stroke.number}")
+}
+
 pub fn paragraphs(hole: Hole) -> List<Paragraph> {
+  spec layout = hole.design.layout
+  claim if hole.design.plan is :tailored(brief) {
+    result.last() is some(last) and presents(last, :miss, brief.miss, "On")
+  } else {
+    every paragraph in result { paragraph.exhibit is none }
+  }
+
+  claim if hole.design.plan is :tailored(brief) and brief.block is some(block) {
+    result.size == 3
+      and charges_truly(result[0].text, block)
+      and boasts_truly(result[0].text, layout)
+  }
+
+  claim if hole.design.plan is :tailored(brief) and brief.block is some(block) {
+    result.size == 3
+      and presents(result[1], :favorite, block.favorite, "Your shot from")
+      and match roll(layout, layout.tee, block.favorite.shot).ending {
+        :water => result[1].text.ends_with("for a swim.")
+        :sand => result[1].text.ends_with("in the sand.")
+        :green | :holed => false
+      }
+  }
+
   match hole.design.plan {
     :opening => [
       Paragraph { text: "Welcome to the club. I built this hole before I met you." },

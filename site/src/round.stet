@@ -16,6 +16,14 @@ pub type Round { pub readonly holes: List<Hole> }
       @holes[i].design == hole.design and (if hole.is_finished() { @holes[i] == hole })
     }
   }
+  // So nobody who comes back to a finished hole finds another score or par on it.
+  claim every method {
+    every i, hole in old @holes {
+      if hole.is_finished() {
+        @holes[i].score() == hole.score() and @holes[i].design.par() == hole.design.par()
+      }
+    }
+  }
   // Nor is a stroke ever taken back, even on the hole that's in play.
   claim every method {
     every i, hole in old @holes { @holes[i].strokes.starts_with(hole.strokes) }
