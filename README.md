@@ -26,53 +26,84 @@ scorecard has the log of every stroke.
 
 - **A habit** has to show in at least two of the last eight strokes. With no habit, the hole is
   still built for a miss, and its sign says that none was found. A tie goes to the one that's
-  higher in this table.
+  higher in this table. On open green, a point of power rolls the ball ten units.
 
   | Habit | A stroke shows it if | The next hole has |
   |-|-|-|
   | Banks left, or right | the first rail that it touches is on that side of the map | water along those rails |
   | Hits too hard | it misses, with at least 25 points more power than the distance needs | a lake at the far end |
-  | Leaves it short | it was too soft to reach the cup, and didn't roll that far | sand across the green |
-  | Aims at the flag | it's within 4° of the cup, and isn't a tap-in | a windmill in the way |
+  | Leaves it short | it stops on the green or in sand, and both its power and its roll were at least 25 units short of the cup | sand across the green |
+  | Aims at the flag | it's within 4° of the cup, from at least 100 units away | a windmill in the way |
 
 - **The favorite shot** is one of the strokes that showed the habit. From the new tee, it ends in
   water or sand.
 - **A replay** is the same aim and power, hit from the new tee.
-- **A miss gets one hole,** and the last hole's misses are tried first. If none is left, or no
-  draft passes its replays, the hole is a plain one. That blocks nothing, and its sign says why.
+- **A miss gets one hole,** and the last hole's misses are tried first. Four at most are tried. If
+  none is left, or no draft passes its checks, the hole is a plain one. That blocks nothing, and its
+  sign says why.
 - **Scoring.** Water sends the ball back, and costs only that stroke. After eight strokes the ball
   is picked up, and the hole scores nine. Par is 3, or 2 on a plain hole.
 - **There's no way to stop, or to start over,** short of clearing the site's data. Each stroke is
   saved in the browser as it's hit, and tabs share one round. There's room for about 2,000 holes.
-  If a save fails, the page says so and plays on.
+  If a save fails, the page says so and plays on, and saves it all once there's room.
 
 ## The rules, and how they're kept
 
-**Proved,** for every call that returns:
+**Proved,** in the files that are named:
 
-- **The miss drops.** On every tailored hole, the chosen miss is a stroke that didn't drop, and
-  playing it from the tee scores a hole in one. The favorite shot ends in water or sand. These hold
-  because every draft is checked by replaying both, and a plain hole is used if none passes. They're
-  checked again whenever a saved round is read. (design.stet, round.stet)
+- **The miss drops, and the habit is blocked.** On every tailored hole, the chosen miss is a stroke
+  that didn't drop, and playing it from the tee scores a hole in one. If the hole blocks a habit, the
+  favorite shot ends in water or sand, and the habit's own hazard is there: water along every rail
+  on that side, a lake across the far end, sand right across between the tee and the cup, or a
+  windmill on the straight line. These hold because they're checked on every draft, and a plain hole
+  is used if none passes. They're checked again whenever a saved round is read. (design, remedies,
+  round)
+- **The log says what happened.** Each stroke is numbered by its place, and is played from the tee or
+  from where the last one left the ball. Its ending, bank, roll and resting place are the physics'
+  own, and the cup is measured from where the ball lay. The log is every stroke once, in order.
+  (stroke, hole, round)
 - **The greenskeeper cites only what's in the log.** A new hole's miss is in the log. Its habit
-  shows in at least two of the last eight strokes, no other habit shows in more, and the strokes
-  that it cites are just those that show it. A tailored hole only goes without a habit if there's
-  none. (greenskeeper.stet, round.stet)
-- **Finished holes and their scores never change.** Nothing that can be done to a round removes a
-  hole, redesigns one, takes a stroke back, or adds a stroke to a finished hole. (round.stet)
-- **The round never ends.** Walking on always leaves a hole to play. (round.stet)
+  shows in at least two of the last eight strokes, by the table above. No other habit shows in more,
+  a tie goes to the higher row, and the strokes that it cites are just those that show it. A
+  tailored hole only goes without a habit if there's none. (habits, greenskeeper, round)
+- **A miss gets one hole** in the whole round, and a hole is plain for want of a miss just when
+  every miss has had one. At most three unused misses are from later holes than the chosen one.
+  (round, greenskeeper)
+- **A sign's note matches its hole** in the habit and count that it gives, the hazard that it names,
+  the strokes that it cites, and where the favorite shot ends. (notes)
+- **Finished holes and their scores never change.** No move removes a hole, redesigns one, takes a
+  stroke back, or adds a stroke to a finished hole. A hole is finished when the ball drops or after
+  eight strokes, and scores its strokes, or nine if it's picked up. (round, hole)
+- **The page only makes moves.** Nothing on it writes to storage but `save` in game.stet and the
+  mute button, and nothing makes a second round. (app)
+- **The round never ends.** No move crashes or hangs, short of running out of memory, and walking on
+  always leaves a hole to play. (round)
+
+**Where the proofs stop:**
+
+- **At the physics.** "What happened" means what `roll` works out. It's proved that a ball only
+  drops at the cup, only ends in a hazard that's there, and has only banked if it hit something. How
+  it moves, which rail it touched first, and the sums for lengths and bearings are only tested.
+- **At the line that saves.** That `save` applies its move to the newest saved round and does no
+  more, and that muting leaves the round alone, are only tested. Page tests compare what's saved
+  with a round that's played beside it: for 20 holes, at hole 100, in two tabs and with a full store.
+- **At the browser's storage.** Two tabs that save within a few milliseconds can lose a stroke, and
+  a browser that's killed can lose its last minute. A reload loses whatever a full store refused.
+  A save that can't be read is put aside, and a new round begins.
+- **At a save that's edited by hand.** Reading one checks its designs and the order of its holes,
+  but not its strokes. So it can have any scores and citations, and can use a miss twice.
 
 **Only tested:**
 
-- The physics, including that the ball stays inside the rails and comes to rest.
-- Whether a given stroke shows a given habit, and gathering the holes' strokes into one log. The
-  proofs use the same functions for those as the code does.
-- That building usually succeeds. Six imaginary golfers each have to get at least nine tailored
-  holes in ten.
-- That each habit's own hazard is on the hole, and that the sign's words match the hole.
-- The sums on the scorecard, the drawings, the controls, saving, and two tabs playing at once.
+- That the ball stays inside the rails and comes to rest, and that no ball can bank off a flooded
+  rail.
+- That building usually succeeds, since a greenskeeper who always failed would keep every claim. Six
+  imaginary golfers each have to get at least nine tailored holes in ten.
+- That rounds saved by the first version are still read.
+- The rest of a sign's words, the sums on the scorecard, all that's drawn, the controls, and that
+  the page walks on after each hole.
 
-The sounds aren't tested. A saved round that's edited by hand can have any scores and citations.
+The sounds aren't tested.
 
 ## The code
 
@@ -82,7 +113,7 @@ It's all in site/src, with each file's tests and styles beside it.
 |-|-|
 | The ball | geometry, layout, physics, slingshot |
 | The round | stroke, habits, hole, round |
-| Building a hole | greenskeeper chooses the brief. builder makes drafts with outlines, hazards and routing. design judges them, and stock has the fixed holes |
+| Building a hole | greenskeeper chooses the brief. builder makes drafts with outlines, hazards and routing. design judges them, with remedies for the habit's hazard, and stock has the fixed holes |
 | Words | notes, words |
 | State | game, aiming, keys, replays, playback, sound |
 | The map | course, plot, green, ball, sign, garden, scenery, drawing |
