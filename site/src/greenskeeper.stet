@@ -100,6 +100,9 @@ fn possible_blocks(studied: [Stroke], favorite_habit: Habit?, miss: Stroke) -> L
     .filter(stroke => stroke.shot != miss.shot)
     .sorted_by(stroke => -min((stroke.shot.aim - miss.shot.aim).abs(), 30) - stroke.shot.power)
 
+  prove evidence.size == habit.count_in(studied)
+  prove every other: Habit { other.count_in(studied) <= evidence.size }
+  prove every favorite in favorites { evidence.has(favorite) }
   favorites[..min(favorites.size, most_favorites_tried)].map(favorite => some(Block {
     habit,
     studied: studied.size,
