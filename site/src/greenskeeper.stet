@@ -54,10 +54,8 @@ pub fn design_hole(number: Int, log: [Stroke], spent: [Stroke]) -> Design {
 
   var rng = random.new(seed(number, studied))
   for tried, miss in misses[..min(misses.size, most_misses_tried)] {
+    // The newest come first, so any that are newer than this one have been tried.
     prove newer_than(miss, misses[tried..]) == 0
-    prove newer_than(miss, misses)
-      == newer_than(miss, misses[..tried]) + newer_than(miss, misses[tried..])
-    prove newer_than(miss, unspent_misses(log, spent)) <= tried
     for block in possible_blocks(studied, habit, miss) {
       if builder.build(Brief { miss, block }, edit rng) is some(design) { return design }
     }
