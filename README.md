@@ -75,7 +75,7 @@ scorecard has the log of every stroke.
   stroke back, or adds a stroke to a finished hole. A hole is finished when the ball drops or after
   eight strokes, and scores its strokes, or nine if it's picked up. (round, hole)
 - **The page only makes moves.** Nothing on it writes to storage but `save` in game.stet and the
-  mute button, and nothing makes a second round. (app)
+  mute button, and nothing calls `Round.new` while the page runs. (app)
 - **The round never ends.** No move crashes or hangs, short of running out of memory, and walking on
   always leaves a hole to play. (round)
 

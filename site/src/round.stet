@@ -48,6 +48,16 @@ pub type Round { pub readonly holes: List<Hole> }
       if @holes[i].design.plan is :tailored(brief) { not is_spent(brief.miss, @holes[..i]) }
     }
   }
+  // The latest misses come first, and only three can be passed over.
+  claim every method {
+    every i in (old @holes).size..@holes.size {
+      if @holes[i].design.plan is :tailored(brief) {
+        (old self).log().count(
+          it => it.ending != :holed and not is_spent(it, @holes[..i]) and it.hole > brief.miss.hole
+        ) < 4
+      }
+    }
+  }
   // A sign says that no miss was left just when that's so, and only the first greets a stranger.
   claim every method {
     every i in (old @holes).size..@holes.size {
