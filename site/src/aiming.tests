@@ -1,5 +1,8 @@
+import json
 import test_tabs { BrowserTab, css, role, wait }
+import ./physics { Shot }
 import ./player { ball, caption, line_up, start }
+import ./round { Round }
 
 with test_tabs
 
@@ -82,4 +85,28 @@ test "the aim goes right round, and the power stops at its ends" {
   tab.press_in("Putt", "shift+right")
   tab.press("shift+up")
   expect tab.texts(css(".controls b")) == ["175° left", "100%"]
+}
+
+// Aces the first hole, and returns while the map is still gliding up to the second.
+fn start_gliding() -> BrowserTab {
+  tab = start()
+  player.putt(tab, 22, 80)
+  wait(2200ms)
+  expect -700.0 < tab.bounding_box(css("#hole-2")).y < -100.0
+  tab
+}
+
+fn last_shot(tab: BrowserTab) -> Shot? {
+  saved = tab.stored(:local, "round") else return none
+  json.decode<Round>(saved).current().strokes.last()?.shot
+}
+
+test "a click on a new hole isn't a stroke, though the map is gliding under it" {
+  tab = start_gliding()
+  tab.point_at(css("#course"), 600.0, 40.0)
+  tab.pointer_down()
+  wait(400ms)
+  tab.point_at(css("#course"), 601.0, 40.0)
+  tab.pointer_up()
+  expect last_shot(tab) is none
 }
