@@ -110,3 +110,21 @@ test "a click on a new hole isn't a stroke, though the map is gliding under it" 
   tab.pointer_up()
   expect last_shot(tab) is none
 }
+
+type Motion = still | glide | wheel
+
+test "a drag hits the shot that the hand made, whatever the map does meanwhile" {
+  motion = each(Motion.all)
+  (right, down, meant) =
+    each((0.0, 42.0, Shot { aim: 0, power: 20 }), (-63.0, 63.0, Shot { aim: 45, power: 50 }))
+
+  tab = start_gliding()
+  if motion != :glide { wait(1s) }
+  tab.point_at(css("#course"), 600.0, 40.0)
+  tab.pointer_down()
+  if motion == :wheel { tab.scroll_by(css("#course"), 0.0, 200.0) }
+  wait(1s)
+  tab.point_at(css("#course"), 600.0 + right, 40.0 + down)
+  tab.pointer_up()
+  expect last_shot(tab) == meant
+}
