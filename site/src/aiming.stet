@@ -5,7 +5,8 @@ import ./layout { plot_width }
 import ./physics { Aim, Power, Shot }
 import ./slingshot { Pull }
 
-data Drag { pointer: Int, pull: Pull }
+// `pressed_at` is in the window and not on the hole, since the map can scroll during a drag.
+data Drag { pointer: Int, pressed_at: Vector, pull: Pull }
 
 const first_shot = Shot { aim: 0, power: 40 }
 
@@ -37,11 +38,14 @@ pub fn press(event: PointerEvent) {
   is_second_finger = @drag is some(held) and held.pointer != event.id
   if event.button != 0 or is_second_finger or not game.can_putt { return }
 
-  @drag = Drag { pointer: event.id, pull: Pull { from: place_of(event), to: place_of(event) } }
+  pressed_at = place_in_window(event)
+  @drag = Drag { pointer: event.id, pressed_at, pull: pull_from(pressed_at, event) }
 }
 
 pub fn move(event: PointerEvent) {
-  if edit @drag is some(held) and held.pointer == event.id { held.pull.to = place_of(event) }
+  if edit @drag is some(held) and held.pointer == event.id {
+    held.pull = pull_from(held.pressed_at, event)
+  }
 }
 
 pub fn release(event: PointerEvent) {
@@ -51,9 +55,15 @@ pub fn release(event: PointerEvent) {
 
 pub fn cancel() { @drag = none }
 
+fn place_in_window(event: PointerEvent) -> Vector {
+  Vector { x: event.client_x, y: event.client_y }
+}
+
 // The event gives pixels on the screen, and the hole may be drawn at any size.
-fn place_of(event: PointerEvent) -> Vector {
-  Vector { x: event.x, y: event.y } * (F64(plot_width) / event.width)
+fn pull_from(pressed_at: Vector, event: PointerEvent) -> Pull {
+  scale = F64(plot_width) / event.width
+  to = Vector { x: event.x, y: event.y } * scale
+  Pull { from: to - (place_in_window(event) - pressed_at) * scale, to }
 }
 
 // A button that's let go in another window is never reported.

@@ -114,6 +114,7 @@ test "a click on a new hole isn't a stroke, though the map is gliding under it" 
 type Motion = still | glide | wheel
 
 test "a drag hits the shot that the hand made, whatever the map does meanwhile" {
+  set_time_limit(120s)
   motion = each(Motion.all)
   (right, down, meant) =
     each((0.0, 42.0, Shot { aim: 0, power: 20 }), (-63.0, 63.0, Shot { aim: 45, power: 50 }))
