@@ -45,3 +45,10 @@ test "a replay can be watched again, and starts over if it's asked for twice" {
   expect becomes_true(10s, () => caption(tab).ends_with("In the cup."))
   expect tab.stored(:local, "round") == before
 }
+
+test "a new hole's replays are shown though the page is open in another tab too" {
+  (tab, forgotten) = (start(), start())
+  forgotten.hide()
+  play_first_hole(tab)
+  expect becomes_true(10s, () => tab.count(css(".ghost-ball.favorite")) == 1)
+}
