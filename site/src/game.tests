@@ -3,7 +3,7 @@ import random
 import test_tabs { BrowserTab, css, wait }
 import ./golfers { Style }
 import ./notes
-import ./player { putt, resume, start }
+import ./player { caption, line_up, putt, resume, start }
 
 with test_tabs
 
@@ -89,4 +89,40 @@ test "a tab that was hidden while another played on doesn't put its old round ba
   stale.show()
   play_hole(stale, edit round)
   expect playing.stored(:local, "round") == json.encode(round)
+}
+
+// Plays a shot, and gives each thing that the page then says, up to the next hole's first replay.
+fn commentary_on(tab: BrowserTab, shot: Shot) -> List<Text> {
+  line_up(tab, shot.aim, shot.power)
+  tab.click("Putt")
+  var said = List<Text>()
+  for _ in 0..18 {
+    if said.last() != caption(tab) { said.push(caption(tab)) }
+    if tab.count(css(".ghost-ball")) > 0 { break }
+    wait(500ms)
+  }
+
+  said
+}
+
+test "a tab that's left idle changes nothing that the player sees as a hole ends" {
+  set_time_limit(120s)
+
+  // A short putt drops, a long one drops, or the eighth stroke misses.
+  (earlier, last) = each<(List<Shot>, Shot)>(
+    ([Shot { aim: -12, power: 45 }, Shot { aim: 62, power: 5 }], Shot { aim: 62, power: 10 }),
+    ([], Shot { aim: 22, power: 80 }),
+    (List.filled(7, Shot { aim: 0, power: 2 }), Shot { aim: 90, power: 100 }),
+  )
+  var round = Round()
+  for shot in earlier { _ = round.play(shot) }
+
+  alone = resume(round)
+  expected = commentary_on(alone, last)
+  expect expected[1].ends_with("The greenskeeper is taking notes…")
+  alone.close()
+
+  (playing, idle) = (resume(round), start())
+  if each(true, false) { idle.hide() }
+  expect commentary_on(playing, last) == expected
 }
