@@ -2,7 +2,7 @@
 import storage
 import ./geometry { Vector }
 import ./layout { Layout }
-import ./physics { Ending, Shot, roll }
+import ./physics { Ending, Shot, most_steps, roll, steps_per_second }
 import ./playback { play_back }
 import ./round { Move, Round, log_of }
 import ./sound
@@ -11,7 +11,13 @@ import ./stroke { Stroke }
 // This is a constant so that app.stet can claim that the running page never makes a round.
 const first_visit = Round()
 
-live saved = storage.slot("round", first_visit, on.outside_change: forget_rolling())
+const sinking_time = 600ms
+const longest_putt = 1s * most_steps / steps_per_second + sinking_time
+
+live saved = storage.slot("round", first_visit, on.outside_change: look_on())
+
+// This is set while another tab has made the latest move.
+var is_onlooker = false
 
 // A stroke is saved as it's struck, so a reload can't take it back. Until its ball has stopped,
 // it's kept here and left out of what's shown.
@@ -40,6 +46,7 @@ pub action putt(shot: Shot) {
 
   stroke = save(:putt(shot)) else return
   rolled = roll(@saved.value.holes[stroke.hole - 1].design.layout, stroke.from, shot)
+  @is_onlooker = false
   @rolling = stroke
   @rolling_place = stroke.from.vector()
   sound.strike()
@@ -48,14 +55,15 @@ pub action putt(shot: Shot) {
   if rolled.ending is :holed | :water {
     @sinking = rolled.ending
     if rolled.ending == :holed { @rolling_place = @current.design.layout.cup.vector() }
-    await sleep(600ms)
+    await sleep(sinking_time)
   }
 
   (@rolling, @sinking) = (none, none)
 }
 
 // Another tab has played on, so what's rolling here is out of date.
-fn forget_rolling() {
+fn look_on() {
+  @is_onlooker = true
   putt.stop()
   (@rolling, @sinking) = (none, none)
 }
@@ -64,6 +72,10 @@ task walk_on {
   run while @current.is_finished()
 
   await sleep(1800ms)
+
+  // The tab that hit the ball may still be showing it, and should be the one to unveil the next
+  // hole. This one only steps in if that tab has been closed or hidden.
+  if @is_onlooker { await sleep(longest_putt) }
   unveil()
   _ = save(:walk_on)
 }

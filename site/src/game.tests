@@ -126,3 +126,16 @@ test "a tab that's left idle changes nothing that the player sees as a hole ends
   if each(true, false) { idle.hide() }
   expect commentary_on(playing, last) == expected
 }
+
+test "if the tab that ended a hole is closed, another walks on, and is then as quick as ever" {
+  (closed, other) = (start(), start())
+  line_up(closed, 22, 80)
+  closed.click("Putt")
+  closed.close()
+  wait(10s)
+  expect other.texts(css(".flag text")) == ["2", "1"]
+
+  putt(other, -5, 52)
+  wait(2s)
+  expect other.texts(css(".scoreboard dd"))[0] == "3 of ∞"
+}
