@@ -129,3 +129,23 @@ test "a drag hits the shot that the hand made, whatever the map does meanwhile" 
   tab.pointer_up()
   expect last_shot(tab) == meant
 }
+
+// Holds a key down for long enough that a gentle putt has stopped several times over.
+fn hold(tab: BrowserTab, key: Str) {
+  tab.key_down(key)
+  for _ in 0..6 {
+    wait(500ms)
+    tab.key_repeat(key)
+  }
+
+  tab.key_up(key)
+  wait(1s)
+}
+
+test "holding Enter on the power slider is one stroke" {
+  tab = start()
+  line_up(tab, 0, 2)
+  tab.focus("Power")
+  hold(tab, "enter")
+  expect caption(tab) == "Stroke 2."
+}
