@@ -149,3 +149,14 @@ test "holding Enter on the power slider is one stroke" {
   hold(tab, "enter")
   expect caption(tab) == "Stroke 2."
 }
+
+test "on any control that putts, each press of a key is one stroke, however long it's held" {
+  (control, key) = (each("Aim", "Power", "Putt"), each("enter", "space"))
+  tab = start()
+  line_up(tab, 0, 2)
+  tab.focus(control)
+  for next in 2..=3 {
+    hold(tab, key)
+    expect caption(tab) == "Stroke {next}."
+  }
+}
