@@ -38,5 +38,5 @@ pub view Controls() {
 // A slider keeps the arrow keys for itself.
 fn press_on_slider(event: KeyEvent) {
   if event.key.starts_with("Arrow") { event.stop_propagation() }
-  if event.key is "Enter" | " " { aiming.putt() }
+  if event.key is "Enter" | " " and not event.repeat { aiming.putt() }
 }
