@@ -1,7 +1,7 @@
 import ./builder { has_straight_ace }
 import ./golfers { Style }
 import ./habits { Habit }
-import ./physics { most_steps }
+import ./physics { Aim, Power, most_steps }
 import ./samples { at }
 
 fn tap() -> Shot { Shot { aim: 0, power: 2 } }
@@ -84,6 +84,23 @@ test "each golfer's own habit is the one that's blocked most" {
   )
   blocked = style.play(20).holes.filter_map(hole => hole.design.brief()?.block?.habit)
   expect Habit.all.max_by(it => blocked.count(other => other == it)) == habit
+}
+
+// A timid player's miss needs a belt beside the tee, which can carry a ball round the windmill.
+test "a hole that blocks aiming at the flag doesn't give an ace for it" {
+  shots = each<List<(Aim, Power)>>(
+    [(-3, 29), (4, 16), (-1, 26), (5, 17), (3, 21), (-7, 16), (14, 12), (-5, 15)],
+    [(0, 26), (2, 21), (-1, 16), (2, 22), (-3, 23), (-6, 2), (-1, 19), (2, 13)],
+  )
+  var round = Round()
+  for (aim, power) in shots { _ = round.play(Shot { aim, power }) }
+  round.walk_on()
+  brief = round.current().design.brief() else panic("the hole is plain")
+  expect brief.block?.habit == some(:goes_straight)
+
+  ace = round.play(brief.miss.shot) else panic("the hole is finished")
+  expect not Habit.goes_straight.shows_in(ace)
+  expect not has_straight_ace(round.current().design.layout)
 }
 
 test "any shots at all make a round that's saved and read back unchanged" (shots: List<Shot>) {
