@@ -1,12 +1,12 @@
 // Builds a hole for a brief, by making random drafts and keeping the best that passes its replays.
 // Nothing here has to be right, since `Design.tailored` has the last word.
 import random { Rng }
-import ./design { Brief, Design, replay }
+import ./design { Brief, Design, replay, shot_at_flag }
 import ./geometry { Point, Segment }
 import ./hazards
 import ./layout { Layout, Piece }
 import ./outlines { Shape }
-import ./physics { Roll, Shot, reach_per_power, roll }
+import ./physics { Roll, Shot, roll }
 import ./routing
 
 const most_drafts = 120
@@ -105,10 +105,7 @@ fn appeal(layout: Layout, miss: Shot) -> Int {
 }
 
 pub fn has_straight_ace(layout: Layout) -> Bool {
-  to_cup = layout.cup.vector() - layout.tee.vector()
-  aim = to_cup.bearing().round().to_int_clamped(-180, 180)
-  power = (to_cup.length() / F64(reach_per_power) + 5.0).to_int_clamped(1, 100)
-  roll(layout, layout.tee, Shot { aim, power }).ending == :holed
+  roll(layout, layout.tee, shot_at_flag(layout)).ending == :holed
 }
 
 // How many of these changes to a shot's aim and power still drop from the tee.

@@ -3,7 +3,7 @@
 import json { Json }
 import ./habits { Habit }
 import ./layout { Layout }
-import ./physics { Roll, roll }
+import ./physics { Roll, Shot, reach_per_power, roll }
 import ./remedies { has_remedy, is_remedied }
 import ./stock
 import ./stroke { Stroke }
@@ -73,6 +73,24 @@ pub fn Design.tailored(layout: Layout, brief: Brief) -> Design? {
 pub fn replay(layout: Layout, stroke: Stroke) -> Roll { roll(layout, layout.tee, stroke.shot) }
 
 pub fn is_caught(rolled: Roll) -> Bool { rolled.ending is :water | :sand }
+
+// The obvious shot from the tee, which is straight at the cup with a little to spare.
+pub fn shot_at_flag(layout: Layout) -> Shot {
+  to_cup = layout.cup.vector() - layout.tee.vector()
+  Shot {
+    aim: to_cup.bearing().round().to_int_clamped(-180, 180),
+    power: (to_cup.length() / F64(reach_per_power) + 5.0).to_int_clamped(1, 100),
+  }
+}
+
+// Whether the chosen miss or the obvious shot is a hole in one by the very habit that's blocked.
+pub fn rewards_habit(layout: Layout, brief: Brief) -> Bool {
+  block = brief.block else return false
+  [brief.miss.shot, shot_at_flag(layout)].any(shot => {
+    stroke = Stroke.played(layout, 1, 1, layout.tee, shot)
+    stroke.ending == :holed and block.habit.shows_in(stroke)
+  })
+}
 
 pub fn Design.brief(self) -> Brief? {
   if @plan is :tailored(brief) { brief } else { none }

@@ -1,6 +1,6 @@
 // The round: every hole so far, of which only the last can still be played.
 import json { Json }
-import ./design { Design }
+import ./design { Design, rewards_habit }
 import ./greenskeeper { design_hole, is_honest }
 import ./hole { Hole, most_strokes }
 import ./physics { Shot, roll }
@@ -41,6 +41,13 @@ pub type Round { pub readonly holes: List<Hole> }
   // A new hole only cites what was already in the log.
   claim every method {
     every i in (old @holes).size..@holes.size { is_honest(@holes[i].design.plan, (old self).log()) }
+  }
+  // A new hole doesn't hand out an ace for the habit that its sign says is blocked.
+  claim every method {
+    every i in (old @holes).size..@holes.size {
+      design = @holes[i].design
+      if design.plan is :tailored(brief) { not rewards_habit(design.layout, brief) }
+    }
   }
   // A miss gets one hole, however long ago that was.
   claim every method {
