@@ -1,7 +1,7 @@
 // Builds a hole for a brief, by making random drafts and keeping the best that passes its replays.
 // Nothing here has to be right, since `Design.tailored` has the last word.
 import random { Rng }
-import ./design { Brief, Design, replay, shot_at_flag }
+import ./design { Brief, Design, replay, rewards_habit, shot_at_flag }
 import ./geometry { Point, Segment }
 import ./hazards
 import ./layout { Layout, Piece }
@@ -15,6 +15,7 @@ const tee_room = 24.0
 
 pub fn build(brief: Brief, edit rng: Rng) -> Design? {
   claim if result is some(design) { design.plan == :tailored(brief) }
+  claim if result is some(design) { not rewards_habit(design.layout, brief) }
 
   var best: Design? = none, best_appeal = 0, found = 0
   for _ in 0..most_drafts {

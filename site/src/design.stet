@@ -51,10 +51,14 @@ pub fn Design.plain(number: Int, excuse: Excuse) -> Design {
 pub fn Design.tailored(layout: Layout, brief: Brief) -> Design? {
   claim if result is some(design) { design.layout == layout and design.plan == :tailored(brief) }
 
+  // This isn't one of the type's claims, since a saved round may have an older hole that breaks it.
+  claim if result is not none { not rewards_habit(layout, brief) }
+
   // A layout that does all that it's asked is never turned down.
   claim if result is none {
     brief.miss.ending == :holed
       or roll(layout, layout.tee, brief.miss.shot).ending != :holed
+      or rewards_habit(layout, brief)
       or (brief.block is some(block)
         and not (has_remedy(layout, block.habit)
           and roll(layout, layout.tee, block.favorite.shot).ending is :water | :sand))
@@ -63,7 +67,7 @@ pub fn Design.tailored(layout: Layout, brief: Brief) -> Design? {
   if not brief.miss.is_miss() or replay(layout, brief.miss).ending != :holed { return none }
   if brief.block is some(block) {
     if not is_caught(replay(layout, block.favorite)) { return none }
-    if not is_remedied(layout, block.habit) { return none }
+    if not is_remedied(layout, block.habit) or rewards_habit(layout, brief) { return none }
   }
 
   Design { layout, plan: :tailored(brief) }

@@ -1,7 +1,7 @@
 // Studies the stroke log, and decides what the next hole will be.
 import random
 import ./builder
-import ./design { Block, Brief, Design, Plan }
+import ./design { Block, Brief, Design, Plan, rewards_habit }
 import ./habits { Habit, is_leading, recent }
 import ./stroke { Stroke }
 
@@ -40,6 +40,7 @@ pub fn design_hole(number: Int, log: [Stroke], spent: [Stroke]) -> Design {
   claim is_honest(result.plan, log)
   claim result.plan != :opening
   claim if result.plan is :tailored(brief) { not spent.has(brief.miss) }
+  claim if result.plan is :tailored(brief) { not rewards_habit(result.layout, brief) }
   claim (result.plan == :plain(:no_miss)) == log.all(it => it.ending == :holed or spent.has(it))
 
   // A miss is only passed over for an older hole's if it was tried, and four at most are tried.

@@ -136,6 +136,13 @@ test "a round that the first version saved is still read, and its strokes still 
   }
 }
 
+const saved_rewarding: [u8] = embed "saved_rewarding.json"
+
+test "a saved round is still read if it has a hole that gives an ace for the blocked habit" {
+  design = json.decode<Round>(saved_rewarding).current().design
+  expect design.brief() is some(brief) and rewards_habit(design.layout, brief)
+}
+
 // Each of these used to overflow as the next hole was built, so that there never was one.
 test "the round goes on from a save that has absurd numbers in it" {
   var round = Round()
