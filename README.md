@@ -13,6 +13,21 @@ tried in Chromium.
     stet test           # runs the tests, which need Node 22.15 or later and Chromium
     stet release        # writes the site to site/dist
 
+## Open questions for the owner
+
+1. **Should the round move to storage that outlasts a crash and doesn't fill up?** Today, a browser
+   that's killed can lose its last minute, finished holes included, and nothing is saved once the
+   store is full. `area: :unsent` would mend the first, and `storage.records` both. Either one moves
+   every player's save to a place where an older version of the page wouldn't find it.
+2. **Should a player who only ever hits one shot get anything but plain holes?** That shot is both
+   the favorite and the miss, and can't both fail and drop. The hole could be built for the miss
+   alone, and leave the habit unblocked.
+3. **Should a windmill stop every ace that's aimed at the flag?** The named miss and the obvious
+   shot are ruled out. On about one such hole in four, some other shot within 4° still drops.
+   Ruling that out means trying up to 900 more shots on a draft.
+4. **Should a save's strokes be checked as it's read?** Today, someone can edit their own scores. A
+   check would stop that, but any small change to the physics would then make old rounds unreadable.
+
 ## Playing
 
 Drag back from anywhere on the green, and let go. For an exact shot, use the sliders, or the arrow
@@ -44,8 +59,12 @@ scorecard has the log of every stroke.
 - **Scoring.** Water sends the ball back, and costs only that stroke. After eight strokes the ball
   is picked up, and the hole scores nine. Par is 3, or 2 on a plain hole.
 - **There's no way to stop, or to start over,** short of clearing the site's data. Each stroke is
-  saved in the browser as it's hit, and tabs share one round. There's room for about 2,000 holes.
-  If a save fails, the page says so and plays on, and saves it all once there's room.
+  saved in the browser as it's hit, and there's room for about 1,500 to 2,500 holes. If a save
+  fails, the page says so and plays on, and saves it all with the first move after there's room.
+- **Tabs share one round.** The tab that ends a hole walks on and shows the replays. If it's closed
+  or hidden first, another walks on about ten seconds after the stroke.
+- **A drag is how far the hand has moved,** even if the map scrolls under it. A key that's held down
+  is one stroke.
 
 ## The rules, and how they're kept
 
@@ -58,6 +77,9 @@ scorecard has the log of every stroke.
   windmill on the straight line. These hold because they're checked on every draft, and a plain hole
   is used if none passes. They're checked again whenever a saved round is read. (design, remedies,
   round)
+- **A new hole doesn't reward the habit that it blocks.** Neither the chosen miss nor the obvious
+  shot at the flag is a hole in one that shows that habit. This is checked on every draft too, but
+  not when a saved round is read, so an older hole may break it. (design, round)
 - **The log says what happened.** Each stroke is numbered by its place, and is played from the tee or
   from where the last one left the ball. Its ending, bank, roll and resting place are the physics'
   own, and the cup is measured from where the ball lay. The log is every stroke once, in order.
@@ -83,15 +105,20 @@ scorecard has the log of every stroke.
 
 - **At the physics.** "What happened" means what `roll` works out. It's proved that a ball only
   drops at the cup, only ends in a hazard that's there, and has only banked if it hit something. How
-  it moves, which rail it touched first, and the sums for lengths and bearings are only tested.
+  it moves, which rail it touched first, which side a rail is on, and the sums for lengths and
+  bearings are only tested. A rail that's within 30° of running across the map is on neither side,
+  so a dogleg's elbow is never a bank and is never flooded.
 - **At the line that saves.** That `save` applies its move to the newest saved round and does no
   more, and that muting leaves the round alone, are only tested. Page tests compare what's saved
   with a round that's played beside it: for 20 holes, at hole 100, in two tabs and with a full store.
 - **At the browser's storage.** Two tabs that save within a few milliseconds can lose a stroke, and
-  a browser that's killed can lose its last minute. A reload loses whatever a full store refused.
-  A save that can't be read is put aside, and a new round begins.
+  a browser that's killed can lose its last minute, so that finished holes have to be played again.
+  A reload loses whatever a full store refused. If another tab saves first, the tab that was refused
+  plays on by itself and never saves again until it's reloaded. A save that can't be read is put
+  aside, and a new round begins, which isn't saved if there's no room for both.
 - **At a save that's edited by hand.** Reading one checks its designs and the order of its holes,
-  but not its strokes. So it can have any scores and citations, and can use a miss twice.
+  but not its strokes. So it can have any scores and citations, can use a miss twice, and can have
+  a hole that can't be drawn.
 
 **Only tested:**
 
@@ -100,8 +127,8 @@ scorecard has the log of every stroke.
 - That building usually succeeds, since a greenskeeper who always failed would keep every claim. Six
   imaginary golfers each have to get at least nine tailored holes in ten.
 - That rounds saved by the first version are still read.
-- The rest of a sign's words, the sums on the scorecard, all that's drawn, the controls, and that
-  the page walks on after each hole.
+- The rest of a sign's words, each hole's par, the sums on the scorecard, all that's drawn, the
+  controls, and that the page walks on after each hole.
 
 The sounds aren't tested.
 
