@@ -79,7 +79,8 @@ scorecard has the log of every stroke.
   round)
 - **A new hole doesn't reward the habit that it blocks.** Neither the chosen miss nor the obvious
   shot at the flag is a hole in one that shows that habit. This is checked on every draft too, but
-  not when a saved round is read, so an older hole may break it. (design, round)
+  not when a saved round is read, so an older hole may break it. What's proved is that no new hole
+  skips the check, and the check itself is only tested. (design, round)
 - **The log says what happened.** Each stroke is numbered by its place, and is played from the tee or
   from where the last one left the ball. Its ending, bank, roll and resting place are the physics'
   own, and the cup is measured from where the ball lay. The log is every stroke once, in order.
