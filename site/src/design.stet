@@ -1,7 +1,7 @@
 // A hole's layout together with the reasons for it. A Design can't say anything untrue about its
 // own layout, because the only way to get a tailored one is to pass the checks here.
 import json { Json }
-import ./habits { Habit }
+import ./habits { Habit, is_sighting }
 import ./layout { Layout }
 import ./physics { Roll, Shot, reach_per_power, roll }
 import ./remedies { has_remedy, is_remedied }
@@ -87,8 +87,17 @@ pub fn shot_at_flag(layout: Layout) -> Shot {
   }
 }
 
+spec fn is_ace_by(habit: Habit, layout: Layout, shot: Shot) -> Bool {
+  roll(layout, layout.tee, shot).ending == :holed
+    and is_sighting(habit, Stroke.played(layout, 1, 1, layout.tee, shot))
+}
+
 // Whether the chosen miss or the obvious shot is a hole in one by the very habit that's blocked.
 pub fn rewards_habit(layout: Layout, brief: Brief) -> Bool {
+  claim result == (brief.block is some(blocked)
+    and (is_ace_by(blocked.habit, layout, brief.miss.shot)
+      or is_ace_by(blocked.habit, layout, shot_at_flag(layout))))
+
   block = brief.block else return false
   [brief.miss.shot, shot_at_flag(layout)].any(shot => {
     stroke = Stroke.played(layout, 1, 1, layout.tee, shot)

@@ -103,6 +103,22 @@ test "a hole that blocks aiming at the flag doesn't give an ace for it" {
   expect not has_straight_ace(round.current().design.layout)
 }
 
+// One draft for this miss has it drop dead on the flag, though the obvious shot doesn't.
+test "a windmill hole's gold ball isn't aimed at the flag" {
+  miss = Shot { aim: -22, power: 12 }
+  var round = Round()
+  for _ in 0..7 { _ = round.play(Shot { aim: 0, power: 40 }) }
+  _ = round.play(miss)
+  round.walk_on()
+  brief = round.current().design.brief() else panic("the hole is plain")
+  expect brief.block?.habit == some(:goes_straight) and brief.miss.number == 8
+  expect round.current().design.layout.pieces.any(it => it.kind == :windmill)
+
+  ace = round.play(miss) else panic("the hole is finished")
+  expect ace.ending == :holed
+  expect (miss.aim - ace.cup_bearing).abs() > 4
+}
+
 test "any shots at all make a round that's saved and read back unchanged" (shots: List<Shot>) {
   var round = Round()
   for shot in shots {
