@@ -160,3 +160,20 @@ test "on any control that putts, each press of a key is one stroke, however long
     expect caption(tab) == "Stroke {next}."
   }
 }
+
+test "Shift and an arrow move a focused slider by 10" {
+  tab = start()
+  tab.press_in("Aim", "shift+left")
+  expect tab.texts(css(".controls b")) == ["10° left", "40%"]
+  tab.press_in("Power", "shift+up")
+  expect tab.texts(css(".controls b")) == ["10° left", "50%"]
+  tab.press("right")
+  expect tab.texts(css(".controls b")) == ["10° left", "51%"]
+
+  tab.type("Power", "95")
+  tab.press("shift+right")
+  expect tab.texts(css("#power")) == ["100%"]
+  tab.type("Power", "5")
+  tab.press("shift+down")
+  expect tab.texts(css("#power")) == ["1%"]
+}
