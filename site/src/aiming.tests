@@ -177,3 +177,30 @@ test "Shift and an arrow move a focused slider by 10" {
   tab.press("shift+down")
   expect tab.texts(css("#power")) == ["1%"]
 }
+
+// Where both sliders' thumbs are, and what their labels say.
+fn sliders(tab: BrowserTab) -> List<Text> {
+  tab.texts(css(".controls b")) + [tab.value("Aim"), tab.value("Power")]
+}
+
+test "on either slider, an arrow with Shift does what ten presses of it do" {
+  set_time_limit(120s)
+  (slider, from) = each(
+    ("Aim", "-175"),
+    ("Aim", "3"),
+    ("Aim", "175"),
+    ("Power", "5"),
+    ("Power", "40"),
+    ("Power", "95"),
+  )
+  tab = start()
+  for arrow in ["left", "right", "up", "down"] {
+    tab.type(slider, from)
+    for _ in 0..10 { tab.press_in(slider, arrow) }
+    expected = sliders(tab)
+
+    tab.type(slider, from)
+    tab.press_in(slider, "shift+{arrow}")
+    expect sliders(tab) == expected
+  }
+}
