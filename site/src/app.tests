@@ -1,4 +1,4 @@
-import test_tabs { css, wait }
+import test_tabs { BrowserTab, css, wait }
 import ./golfers { Style }
 import ./player { resume, ball, caption, line_up, putt, start }
 
@@ -48,6 +48,25 @@ test "the page fits a phone, and the notebook is a button away" {
   expect not tab.is_visible("The greenskeeper's notebook")
   tab.click("Notebook")
   expect tab.is_visible("The greenskeeper's notebook")
+}
+
+// The caption is all in the window, and covers neither the hole in play nor any control.
+fn expect_clear_caption(tab: BrowserTab, width: Int, height: Int) {
+  tab.resize(width, height)
+  box = tab.bounding_box(css(".caption"))
+  expect box.x >= 0.0 and box.x + box.width <= F64(width)
+  expect box.y >= 0.0 and box.y + box.height <= F64(height)
+  expect not tab.overflows_horizontally(css(".caption"))
+  for part in [".open > svg", ".open .flag", ".controls", ".scoreboard", ".tools"] {
+    expect not box.overlaps(tab.bounding_box(css(part)))
+  }
+}
+
+test "on a phone held sideways, a new player's caption doesn't hide the cup" {
+  (width, height) = each((568, 320), (667, 375), (932, 430))
+  tab = start()
+  expect_clear_caption(tab, width, height)
+  expect caption(tab) == "Drag back from anywhere on the green, and let go."
 }
 
 test "the round goes on when it can't be saved, and the player is told" {
