@@ -1,4 +1,4 @@
-import test_tabs { BrowserTab, css, wait }
+import test_tabs { BrowserTab, becomes_true, css, wait }
 import ./golfers { Style }
 import ./player { resume, ball, caption, line_up, putt, start }
 
@@ -67,6 +67,25 @@ test "on a phone held sideways, a new player's caption doesn't hide the cup" {
   tab = start()
   expect_clear_caption(tab, width, height)
   expect caption(tab) == "Drag back from anywhere on the green, and let go."
+}
+
+fn expect_clear_caption_sideways(tab: BrowserTab) {
+  for width in [568, 667, 759, 760, 844, 932] {
+    for height in [320, 375, 430] { expect_clear_caption(tab, width, height) }
+  }
+}
+
+test "on any phone held sideways, the longest and shortest captions cover nothing" {
+  set_time_limit(120s)
+  tab = start()
+  player.play_first_hole(tab)
+  longest = "Your favorite shot from hole 1, stroke 2… In the sand."
+  expect becomes_true(10s, () => caption(tab) == longest)
+  expect_clear_caption_sideways(tab)
+
+  putt(tab, 180, 1)
+  expect caption(tab) == "Stroke 2."
+  expect_clear_caption_sideways(tab)
 }
 
 test "the round goes on when it can't be saved, and the player is told" {
