@@ -84,4 +84,10 @@
 /* A toast stays clear of the clubhouse's buttons. */
 .toasts { --toasts-inset: auto 20px 84px auto }
 
+/* On a phone held sideways the hole fills the map, so the caption takes the notebook's place. */
+@media (height < 560px) and (orientation: landscape) {
+  .caption { grid-area: notebook; place-self: center; margin: 0; padding: 0 8px; font-size: 0.95rem }
+  .toasts { --toasts-inset: 8px 20px auto auto }
+}
+
 .paper tr { --row-background: var(--cream) }
