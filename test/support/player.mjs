@@ -1,4 +1,5 @@
 // What a person does at the page, for the scripts to share.
+import { readFileSync } from "node:fs"
 
 export function ready(tab) {
   return tab.until(() => !!document.querySelector('#putt:not([aria-disabled="true"])'))
@@ -26,4 +27,29 @@ export async function putt(tab, aim = 180, power = 3) {
 
 export function isWarned(tab) {
   return tab.run(() => document.body.innerText.includes("couldn't be saved"))
+}
+
+// Saves a round as the first version did, on the tee of this hole. It's one birdie over and over.
+export async function saveTheOldWay(browser, holes) {
+  const birdie = JSON.parse(readFileSync("site/src/saved_round.json")).holes[2]
+  const tab = await browser.open("/blank")
+  await tab.run(({ design, strokes }, length) => {
+    const holes = Array.from({ length }, (_, i) => {
+      return { number: i + 1, design, strokes: strokes.map(it => ({ ...it, hole: i + 1 })) }
+    })
+    holes.at(-1).strokes = []
+    localStorage.round = JSON.stringify({ holes })
+  }, birdie, holes)
+}
+
+export async function fillLocalStorage(browser) {
+  const tab = await browser.open("/blank")
+  await tab.run(() => {
+    localStorage.filler = ""
+    for (let size = 1 << 23; size > 0; size >>= 1) {
+      try {
+        localStorage.filler += "x".repeat(size)
+      } catch {}
+    }
+  })
 }

@@ -1,0 +1,22 @@
+#!/usr/bin/env node
+import assert from "node:assert/strict"
+import { test } from "./support/chromium.mjs"
+import { fillLocalStorage, isWarned, putt, saveTheOldWay, scoreboard } from "./support/player.mjs"
+
+await test("a round that has filled local storage goes on being saved", async browser => {
+  await saveTheOldWay(browser, 2199)
+  await fillLocalStorage(browser)
+  const tab = await browser.open()
+  let shown = await scoreboard(tab)
+  assert.deepEqual(shown, ["2199", "0", "−2198"])
+
+  while (shown[0] != "2202") {
+    await putt(tab)
+    shown = await scoreboard(tab)
+    assert(!(await isWarned(tab)), "a save was refused")
+  }
+
+  assert.deepEqual(shown, ["2202", "0", "−2179"])
+  await tab.visit("/")
+  assert.deepEqual(await scoreboard(tab), shown)
+})
