@@ -90,6 +90,42 @@ pub fn Round.new() -> Round {
   Round { holes: [Hole { number: 1, design: Design.opening() }] }
 }
 
+// Puts a saved round together again. This is none if nobody could have played these in order.
+pub fn Round.from_holes(take holes: List<Hole>) -> Round? {
+  claim if result is some(round) { round.holes == holes }
+
+  if holes.is_empty() { return none }
+  for i, hole in holes {
+    if hole.number != i + 1 or hole.strokes.size > most_strokes { return none }
+    if i < holes.size - 1 and not hole.is_finished() { return none }
+  }
+
+  Round { holes }
+}
+
+pub proof fn every_round_is_put_together_again(round: Round) {
+  claim Round.from_holes(round.holes) is not none
+}
+
+// Whether this is that same round, with any amount of later play.
+pub fn Round.continues(self, earlier: Round) -> Bool {
+  claim result
+    == (@holes.size >= earlier.holes.size and every i, hole in earlier.holes {
+      @holes[i].design == hole.design
+        and @holes[i].strokes.starts_with(hole.strokes)
+        and (if hole.is_finished() { @holes[i] == hole and @holes[i].score() == hole.score() })
+    })
+
+  last = earlier.current()
+  hole = @holes.get(last.number - 1) else return false
+  @holes.starts_with(earlier.holes[..last.number - 1])
+    and if last.is_finished() {
+      hole == last
+    } else {
+      hole.design == last.design and hole.strokes.starts_with(last.strokes)
+    }
+}
+
 pub fn Round.current(self) -> read Hole { @holes[@holes.size - 1] }
 
 // Every stroke of the round, in order.

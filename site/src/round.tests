@@ -130,6 +130,28 @@ test "any shots at all make a round that's saved and read back unchanged" (shots
   expect json.try_decode<Round>(json.encode(round)) == round
 }
 
+fn after(moves: [Move]) -> Round {
+  var round = Round()
+  for move in moves { _ = round.make(move) }
+  round
+}
+
+test "a round continues just those that it has been" {
+  (miss, ace) = (Move.putt(tap()), Move.putt(Shot { aim: 22, power: 80 }))
+  histories: List<List<Move>> = [
+    [],
+    [miss],
+    [miss, miss],
+    [ace],
+    [ace, :walk_on],
+    [ace, :walk_on, miss],
+    [ace, :walk_on, ace],
+    List.filled(8, miss) + [Move.walk_on],
+  ]
+  (now, before) = (each(histories), each(histories))
+  expect after(now).continues(after(before)) == now.starts_with(before)
+}
+
 test "most holes have no belt, and no straight line to the cup" {
   holes = each(Style.steady, Style.lefty, Style.slugger).play(30).holes
   expect holes.count(hole => hole.design.layout.pieces.any(it => it.kind == :belt)) < 15
