@@ -16,7 +16,8 @@ await test("a round that has filled local storage goes on being saved", async br
     assert(!(await isWarned(tab)), "a save was refused")
   }
 
-  assert.deepEqual(shown, ["2202", "0", "−2179"])
+  // All three are picked up for nine. The first is a par 3, and the others are plain.
+  assert.deepEqual(shown, ["2202", "0", `−${2198 - 6 - 7 - 7}`])
   await tab.visit("/")
   assert.deepEqual(await scoreboard(tab), shown)
 })

@@ -1,8 +1,6 @@
-import json
 import test_tabs { BrowserTab, css, role, wait }
 import ./physics { Shot }
-import ./player { ball, caption, line_up, start }
-import ./round { Round }
+import ./player { ball, caption, line_up, saved, start }
 
 with test_tabs
 
@@ -96,10 +94,7 @@ fn start_gliding() -> BrowserTab {
   tab
 }
 
-fn last_shot(tab: BrowserTab) -> Shot? {
-  saved = tab.stored(:local, "round") else return none
-  json.decode<Round>(saved).current().strokes.last()?.shot
-}
+fn last_shot(tab: BrowserTab) -> Shot? { (try saved(tab)).current().strokes.last()?.shot }
 
 test "a click on a new hole isn't a stroke, though the map is gliding under it" {
   tab = start_gliding()

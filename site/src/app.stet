@@ -1,10 +1,12 @@
 // The page: the course, with the clubhouse beside it.
+import ./cards
 import ./controls { Controls }
 import ./course { Course }
 import ./game
 import ./green { Textures }
 import ./keys
 import ./notebook { Notebook }
+import ./pocket
 import ./replays
 import ./round { Round }
 import ./scoreboard { Scoreboard }
@@ -12,10 +14,11 @@ import ./sound
 import ./tools { Tools }
 import ./words
 
-// No handler, action or task can write the saved round except by making a move in it, or start
-// another. So what round.stet claims of a round's methods holds of the page too.
-claim never uses Storage.set except [game.save, sound.toggle]
+// No handler, action or task can start another round, or save one except by way of `cards.write`,
+// which won't undo any play.
+claim never uses Storage.set except [cards.write, cards.with_lock, pocket.put, sound.toggle]
 claim never uses Round.new
+claim never uses Round.from_holes except [cards.read]
 
 live caption: Text = if game.is_rolling {
   ""
@@ -28,12 +31,34 @@ live caption: Text = if game.is_rolling {
 view Page() {
   <main class="club light" on.keydown={keys.press(event)}>
     <header><h1>"The Round That Never Ends"</h1></header>
-    <Course/>
-    <p class="caption" role="status">{@caption}</p>
-    <Scoreboard/>
-    <Controls/>
-    <aside><Notebook/></aside>
-    <Tools/>
-    <Textures/>
+    if game.is_loading {
+      <p class="loading" role="status">
+        if game.is_storage_refused {
+          "Your saved round can't be reached just now. Trying again…"
+        } else {
+          "Looking for your round…"
+        }
+      </p>
+    } else {
+      <Course/>
+      <p class="caption" role="status">{@caption}</p>
+      <Scoreboard/>
+      <Controls/>
+      <aside><Notebook/></aside>
+      <Tools/>
+      <Textures/>
+    }
+    if game.has_save_failed { <SaveWarning/> }
   </main>
+}
+
+view SaveWarning() {
+  var is_dismissed = false
+
+  if not @is_dismissed {
+    <p class="unsaved" role="alert">
+      <span>"Your changes couldn't be saved on this device."</span>
+      <button class="link" on.click={@is_dismissed = true}>"Dismiss"</button>
+    </p>
+  }
 }

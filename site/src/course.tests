@@ -1,6 +1,6 @@
 import test_tabs { css, role, wait }
 import ./golfers { Style }
-import ./player { caption, line_up, play_first_hole, putt, resume, start }
+import ./player { caption, line_up, play_first_hole, putt, resume, saved, start }
 
 with test_tabs
 
@@ -63,7 +63,7 @@ test "two tabs that putt at once, and both walk on, share one round" {
 
 test "an old hole can be scrolled back to, but not played" {
   tab = resume(Style.steady.play(12))
-  before = tab.stored(:local, "round")
+  before = saved(tab)
   tab.scroll_by(css("#course"), 0.0, 800.0)
   wait(1s)
   tab.point_at(role(:img, "Hole 12"), 240.0, 300.0)
@@ -71,7 +71,7 @@ test "an old hole can be scrolled back to, but not played" {
   tab.point_at(role(:img, "Hole 12"), 240.0, 400.0)
   tab.pointer_up()
   wait(1s)
-  expect tab.stored(:local, "round") == before
+  expect saved(tab) == before
 
   tab.click("Back to hole 13")
   wait(1s)

@@ -94,9 +94,10 @@ spec fn is_ace_by(habit: Habit, layout: Layout, shot: Shot) -> Bool {
 
 // Whether the chosen miss or the obvious shot is a hole in one by the very habit that's blocked.
 pub fn rewards_habit(layout: Layout, brief: Brief) -> Bool {
-  claim result == (brief.block is some(blocked)
-    and (is_ace_by(blocked.habit, layout, brief.miss.shot)
-      or is_ace_by(blocked.habit, layout, shot_at_flag(layout))))
+  claim result
+    == (brief.block is some(blocked)
+      and (is_ace_by(blocked.habit, layout, brief.miss.shot)
+        or is_ace_by(blocked.habit, layout, shot_at_flag(layout))))
 
   block = brief.block else return false
   [brief.miss.shot, shot_at_flag(layout)].any(shot => {

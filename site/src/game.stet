@@ -1,20 +1,17 @@
 // The saved round, and the ball that's rolling in it.
-import storage
 import ./geometry { Vector }
 import ./layout { Layout }
 import ./physics { Ending, Shot, most_steps, roll, steps_per_second }
 import ./playback { play_back }
-import ./round { Move, Round, log_of }
+import ./round { log_of }
+import ./saving { saved_round }
 import ./sound
 import ./stroke { Stroke }
-
-// This is a constant so that app.stet can claim that the running page never makes a round.
-const first_visit = Round()
 
 const sinking_time = 600ms
 const longest_putt = 1s * most_steps / steps_per_second + sinking_time
 
-live saved = storage.slot("round", first_visit, on.outside_change: look_on())
+live saved = saved_round(on.outside_change: look_on())
 
 // This is set while another tab has made the latest move.
 var is_onlooker = false
@@ -32,19 +29,18 @@ pub live current = @holes[@holes.size - 1]
 pub live log = log_of(@holes)
 pub live ball = if @rolling is none { @current.ball().vector() } else { @rolling_place }
 pub live is_rolling = @rolling is not none
+pub live is_loading = @saved.is_loading
+pub live is_storage_refused = @saved.is_refused
+pub live has_save_failed = @saved.has_failed
 pub live is_save_unreadable = @saved.is_unreadable
 pub live can_putt = not @is_rolling and not @current.is_finished()
 
 pub fn layout_of(hole: Int) -> Layout? { @holes.get(hole - 1)?.design.layout }
 
-// This is the only code that may write the saved round, as a claim in app.stet says. It takes a
-// move and not a closure, so that whatever the page does is one of the round's own methods.
-fn save(move: Move) -> Stroke? { @saved.change(round => round.make(move)) }
-
 pub action putt(shot: Shot) {
   skip if running
 
-  stroke = save(:putt(shot)) else return
+  stroke = @saved.make(:putt(shot)) else return
   rolled = roll(@saved.value.holes[stroke.hole - 1].design.layout, stroke.from, shot)
   @is_onlooker = false
   @rolling = stroke
@@ -69,7 +65,7 @@ fn look_on() {
 }
 
 task walk_on {
-  run while @current.is_finished()
+  run while not @is_loading and @current.is_finished()
 
   await sleep(1800ms)
 
@@ -77,7 +73,7 @@ task walk_on {
   // hole. This one only steps in if that tab has been closed or hidden.
   if @is_onlooker { await sleep(longest_putt) }
   unveil()
-  _ = save(:walk_on)
+  _ = @saved.make(:walk_on)
 }
 
 // This runs for as long as a new hole takes to appear.

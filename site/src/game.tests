@@ -1,9 +1,9 @@
-import json
 import random
 import test_tabs { BrowserTab, css, wait }
 import ./golfers { Style }
 import ./notes
-import ./player { caption, line_up, putt, resume, start }
+import ./player { caption, line_up, putt, resume, saved, start }
+import ./round { Round }
 
 with test_tabs
 
@@ -28,7 +28,7 @@ test "past the eighteenth hole, the page has saved every stroke that was played 
   tab = start()
   for _ in 0..20 {
     play_hole(tab, edit round)
-    expect tab.stored(:local, "round") == json.encode(round)
+    expect saved(tab) == round
 
     // No claim says what's drawn, so each new sign and the last hole's score are read back.
     (played, next) = (round.holes[round.holes.size - 2], round.current())
@@ -42,7 +42,7 @@ test "a long round is carried on from where it was, and its score counts every h
   var round = Style.steady.play(99)
   tab = resume(round)
   for _ in 0..2 { play_hole(tab, edit round) }
-  expect tab.stored(:local, "round") == json.encode(round)
+  expect saved(tab) == round
 
   var strokes = 0, par = 0
   for hole in round.holes[..101] {
@@ -60,16 +60,16 @@ test "holes that are finished while the store is full are kept, and saved once t
   var round = Round()
   tab = start()
   play_hole(tab, edit round)
-  saved_before = tab.stored(:local, "round")
+  saved_before = saved(tab)
 
   tab.set_storage_full(true)
   for _ in 0..2 { play_hole(tab, edit round) }
-  expect tab.stored(:local, "round") == saved_before
+  expect saved(tab) == saved_before
   expect tab.texts(css(".scoreboard dd"))[0] == "4 of ∞"
 
   tab.set_storage_full(false)
   play_hole(tab, edit round)
-  expect tab.stored(:local, "round") == json.encode(round)
+  expect saved(tab) == round
 }
 
 test "the one other thing that's saved, the mute button, leaves the round alone" {
@@ -77,7 +77,7 @@ test "the one other thing that's saved, the mute button, leaves the round alone"
   tab = resume(round)
   tab.click("Mute")
   tab.click("Unmute")
-  expect tab.stored(:local, "round") == json.encode(round)
+  expect saved(tab) == round
 }
 
 test "a tab that was hidden while another played on doesn't put its old round back" {
@@ -88,7 +88,7 @@ test "a tab that was hidden while another played on doesn't put its old round ba
   for _ in 0..2 { play_hole(playing, edit round) }
   stale.show()
   play_hole(stale, edit round)
-  expect playing.stored(:local, "round") == json.encode(round)
+  expect saved(playing) == round
 }
 
 // Plays a shot, and gives each thing that the page then says, up to the next hole's first replay.
@@ -117,7 +117,7 @@ test "a tab that's left idle changes nothing that the player sees as a hole ends
   var round = Round()
   for shot in earlier { _ = round.play(shot) }
 
-  alone = resume(round)
+  alone = resume(round, browser: "another")
   expected = commentary_on(alone, last)
   expect expected[1].ends_with("The greenskeeper is taking notes…")
   alone.close()

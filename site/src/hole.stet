@@ -45,3 +45,8 @@ pub fn Hole.score(self) -> Int {
 pub fn Hole.over_par(self) -> Int { @score() - @design.par() }
 
 pub fn Hole.ball(self) -> Point { @strokes.last()?.rest else @design.layout.tee }
+
+// Whether a stroke was hit from just where this hole has got to.
+pub fn Hole.is_waiting_for(self, stroke: Stroke) -> Bool {
+  stroke.hole == @number and stroke.number == @strokes.size + 1 and stroke.from == @ball()
+}

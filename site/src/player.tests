@@ -1,6 +1,7 @@
 // What a person does at the page, for the page tests to share.
 import json
 import test_tabs { BrowserTab, css, open_blank_tab, open_tab, wait }
+import ./hole { Hole }
 import ./round { Round }
 
 // Drawing every frame would take most of the tests' time.
@@ -26,9 +27,20 @@ pub fn putt(tab: BrowserTab, aim: Int, power: Int) {
 
 pub fn ball(tab: BrowserTab) -> Text? { tab.attribute(css(".ball.yours"), "transform") }
 
-// Opens the page partway through a round.
-pub fn resume(round: Round) -> BrowserTab {
-  tab = open_blank_tab()
+// The round that's on the cards, read without the page's own reader.
+pub fn saved(tab: BrowserTab) -> Round? {
+  var holes = List<Hole>(), index = 0
+  while tab.stored_file("round/{index}") is some(card) {
+    holes.append(json.parse(card.body).at("holes").decode<List<Hole>>())
+    index += 1
+  }
+
+  Round.from_holes(holes)
+}
+
+// Opens the page partway through a round, which an earlier version of the page saved.
+pub fn resume(round: Round, browser: Str = "tab") -> BrowserTab {
+  tab = open_blank_tab(browser: browser)
   tab.store(:local, "round", json.encode(round))
   tab.visit("/")
   tab.set_frame_rate(5)

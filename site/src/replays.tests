@@ -1,5 +1,5 @@
 import test_tabs { becomes_true, css, wait }
-import ./player { caption, play_first_hole, putt, start }
+import ./player { caption, play_first_hole, putt, saved, start }
 
 with test_tabs
 
@@ -36,14 +36,14 @@ test "a replay can be watched again, and starts over if it's asked for twice" {
   tab = start()
   play_first_hole(tab)
   wait(15s)
-  before = tab.stored(:local, "round")
+  before = saved(tab)
   tab.click("Watch it fail")
   wait(700ms)
   tab.click("Watch it drop")
   wait(100ms)
   expect caption(tab) == "Your miss from hole 1, stroke 1…"
   expect becomes_true(10s, () => caption(tab).ends_with("In the cup."))
-  expect tab.stored(:local, "round") == before
+  expect saved(tab) == before
 }
 
 test "a new hole's replays are shown though the page is open in another tab too" {

@@ -1,0 +1,107 @@
+// The saved round, which is a row of files called cards. Files outlast a crash and may fill the
+// device. A stroke rewrites only the last card, however long the round has grown.
+import browser
+import json { Json }
+import ./hole { Hole }
+import ./round { Round }
+
+pub const folder = "round/"
+
+// Every card but the last is full, so saved rounds couldn't be read if this changed.
+const holes_per_card = 50
+
+data Card { holes: List<Hole> }
+Card is Json { is_saved = true }
+
+pub type Found = nothing | unreadable | round(Round)
+
+// The cards couldn't be read or written. A later try may work.
+pub data Refused {}
+
+pub fn Found.as_round(self) -> Round? {
+  if self is :round(round) { round } else { none }
+}
+
+// Keeps other tabs from writing between this one's read and its write.
+pub fn with_lock(work: fn()) {
+  // A page that's served without https has no locks.
+  if not navigator.supports("locks") { return await work() }
+
+  // The tab that has the lock may have been frozen.
+  options = LockOptions(signal: AbortSignal.timeout(5000))
+  _ = await navigator.locks.request(folder, options, _ => await work()) catch _ { fail Refused {} }
+}
+
+// `known` is what this tab last read or wrote. Only its last card can have changed since.
+pub fn read(known: Round?) -> Found {
+  files = Map.of(await Storage.files(folder) else fail Refused {}, it => it)
+  if files.size == 0 { return :nothing }
+
+  var holes = List<Hole>()
+  for index in 0..files.size {
+    if holes.size != index * holes_per_card { return :unreadable }
+
+    file = files.get(key_of(index)) else return :unreadable
+    card = if known is some(round) and index < min(last_card(round), files.size - 1) {
+      card_of(round, index)
+    } else {
+      bytes = await Files.read_bytes(file) else fail Refused {}
+      json.decode<Card>(bytes) catch _ { return :unreadable }
+    }
+
+    if not (1 <= card.holes.size <= holes_per_card) { return :unreadable }
+    holes.append(card.holes)
+  }
+
+  :round(Round.from_holes(holes) else return :unreadable)
+}
+
+// Saves a round in place of what `read` has just found, unless that would undo any play.
+pub fn write(round: Round, found: Found) {
+  claim before write_card(written, _) {
+    written == round and if found is :round(saved) { round.continues(saved) }
+  }
+
+  claim before write_card(_, _) {
+    if found is :unreadable { put_aside returned _ }
+  }
+
+  claim before put_aside() { found is :unreadable }
+
+  first = match found {
+    :nothing => 0
+    :unreadable => {
+      await put_aside()
+      0
+    }
+    :round(saved) => if round.continues(saved) { last_card(saved) } else { fail Refused {} }
+  }
+
+  // In this order, a save that's cut short leaves the round as it was at some earlier moment.
+  for index in first..=last_card(round) { await write_card(round, index) }
+}
+
+fn write_card(round: Round, index: Int) {
+  text = json.encode(card_of(round, index))
+  await store(key_of(index), Files.from_bytes("card.json", "application/json", text))
+}
+
+// The first card is removed first, so that what's left can't be taken for a round.
+fn put_aside() {
+  files = await Storage.files(folder) else fail Refused {}
+  for (key, file) in files { await store(key.replace(folder, "round.unread/"), file) }
+  for (key, _) in files { await store(key, none) }
+}
+
+fn store(key: Str, file: File?) {
+  if not await Storage.set_file(key, file) { fail Refused {} }
+}
+
+fn key_of(index: Int) -> Text { "{folder}{index}" }
+
+fn last_card(round: Round) -> Int { (round.holes.size - 1) / holes_per_card }
+
+fn card_of(round: Round, index: Int) -> Card {
+  from = index * holes_per_card
+  Card { holes: round.holes[from..min(from + holes_per_card, round.holes.size)] }
+}

@@ -1,0 +1,119 @@
+// Keeps this tab's round and the saved one the same.
+import storage
+import ./cards { Found }
+import ./pocket
+import ./round { Move, Round }
+import ./stroke { Stroke }
+
+// This is a constant so that app.stet can claim that the running page never starts a round.
+const first_visit = Round()
+
+// A move shows at once, and is on disk a moment later. `on.outside_change` runs when the round has
+// been replaced by another tab's.
+pub helper saved_round(on.outside_change) {
+  live old_save = storage.slot(pocket.old_key, first_visit, on.outside_change: follow_old_page())
+  live other_tabs = storage.watch(cards.folder, on.outside_change: sync())
+
+  // This isn't to be shown until `is_loading` is false.
+  pub var value = @old_save.value
+  pub var is_loading = true
+
+  // What was on the cards when this tab last read or wrote them.
+  var found = Found.nothing
+  pub var is_refused = false
+
+  live is_saved = @value == (@found.as_round() else first_visit)
+  pub live has_failed = @is_refused and not @is_loading and not @is_saved
+
+  pub live is_unreadable = @value == first_visit
+    and (@found is :unreadable or (@found is :nothing and @old_save.is_unreadable))
+
+  // This takes a move and not a closure, so that whatever the page does is one of the round's own
+  // methods.
+  pub fn make(move: Move) -> Stroke? {
+    if @is_loading { return none }
+
+    played = @value.make(move)
+    if played is some(stroke) { pocket.note_stroke(stroke) }
+    sync()
+    played
+  }
+
+  task load { sync() }
+
+  task try_again {
+    run while @is_refused and not sync.running
+
+    await sleep(2s)
+    sync()
+  }
+
+  action sync() {
+    queue if running
+
+    await cards.with_lock(() => await read_and_write() catch _ { note_refusal() }) catch _ {
+      note_refusal()
+    }
+  }
+
+  fn note_refusal() {
+    @is_refused = true
+
+    // A browser that has never saved a card may allow none, and its player can still play.
+    if not pocket.has_cards() { finish_loading() }
+  }
+
+  fn read_and_write() {
+    await read()
+    await write()
+    @is_refused = false
+  }
+
+  fn read() {
+    latest = await cards.read(known: @found.as_round())
+
+    // If two tabs have parted, the first to save wins. But one whose saves have been failing may
+    // have finished holes since, so it keeps them, and `cards.write` goes on refusing it.
+    if latest is :round(saved) and not @value.continues(saved) {
+      if saved.continues(@value) or not @has_failed { replace_with(saved) }
+    }
+
+    @found = latest
+    finish_loading()
+  }
+
+  fn write() {
+    if not @is_saved {
+      round = @value
+      await cards.write(round, @found)
+      @found = :round(round)
+    }
+
+    :round(saved) = @found else return
+    if @old_save.found is some(moved) and saved.continues(moved) { pocket.remove_old_save() }
+    if @old_save.is_unreadable { pocket.put_old_save_aside() }
+    pocket.note_cards()
+  }
+
+  fn finish_loading() {
+    if not @is_loading { return }
+
+    @is_loading = false
+    if pocket.last_stroke() is some(stroke) and @value.current().is_waiting_for(stroke) {
+      if not @is_unreadable { _ = make(:putt(stroke.shot)) }
+    }
+  }
+
+  // A tab that's still on an earlier version of the page may play on before its round has moved.
+  fn follow_old_page() {
+    if @old_save.found is some(round) and round.continues(@value) {
+      replace_with(round)
+      sync()
+    }
+  }
+
+  fn replace_with(round: Round) {
+    @value = round
+    if not @is_loading { on.outside_change() }
+  }
+}
