@@ -75,7 +75,14 @@ pub helper saved_round(on.outside_change) {
     // If two tabs have parted, the first to save wins. But one whose saves have been failing may
     // have finished holes since, so it keeps them, and `cards.write` goes on refusing it.
     if latest is :round(saved) and not @value.continues(saved) {
-      if saved.continues(@value) or not @has_failed { replace_with(saved) }
+      if saved.continues(@value) or @is_loading or @is_saved {
+        replace_with(saved)
+      } else if not @has_failed {
+        // This tab putted before it had heard of the other's move, so its stroke comes second.
+        overtaken = @value.current().strokes.last()?.shot
+        replace_with(saved)
+        if overtaken is some(shot) { _ = make(:putt(shot)) }
+      }
     }
 
     @found = latest

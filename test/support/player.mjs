@@ -53,3 +53,16 @@ export async function fillLocalStorage(browser) {
     }
   })
 }
+
+// Keeps every tab from reading or saving the round, until the function that it gives is called.
+export async function holdUpStorage(browser) {
+  const tab = await browser.open("/blank")
+  await tab.run(() => new Promise(held => {
+    navigator.locks.request("round/", () => new Promise(release => {
+      window.release = release
+      held()
+    }))
+  }))
+
+  return () => tab.run(() => window.release())
+}
