@@ -86,6 +86,7 @@ pub helper saved_round(on.outside_change) {
     }
 
     @found = latest
+    if @is_loading { @is_refused = false }
     finish_loading()
   }
 
