@@ -8,31 +8,17 @@ explains it.
 It's a web page of HTML and SVG, written in Stet, whose pages are experimental. It has only been
 tried in Chromium.
 
-    stet run --watch    # serves it at http://127.0.0.1:8080
-    stet prove          # proves the claims
-    stet test           # runs the tests, which need Node 22.15 or later and Chromium
-    stet release        # writes the site to site/dist
-
-## Open questions for the owner
-
-1. **Should the round move to storage that outlasts a crash and doesn't fill up?** Today, a browser
-   that's killed can lose its last minute, finished holes included, and nothing is saved once the
-   store is full. `area: :unsent` would mend the first, and `storage.records` both. Either one moves
-   every player's save to a place where an older version of the page wouldn't find it.
-2. **Should a player who only ever hits one shot get anything but plain holes?** That shot is both
-   the favorite and the miss, and can't both fail and drop. The hole could be built for the miss
-   alone, and leave the habit unblocked.
-3. **Should a windmill stop every ace that's aimed at the flag?** The named miss and the obvious
-   shot are ruled out. On about one such hole in four, some other shot within 4° still drops.
-   Ruling that out means trying up to 900 more shots on a draft.
-4. **Should a save's strokes be checked as it's read?** Today, someone can edit their own scores. A
-   check would stop that, but any small change to the physics would then make old rounds unreadable.
+    stet run --watch     # serves it at http://127.0.0.1:8080
+    stet prove           # proves the claims
+    stet test --scripts  # runs the tests, which need Node 22.15 or later and Chromium
+    stet release         # writes the site to site/dist
 
 ## Playing
 
 Drag back from anywhere on the green, and let go. For an exact shot, use the sliders, or the arrow
-keys and then Space. On each new hole, a red ball shows your favorite shot failing and a gold one
-shows your miss dropping. Hit that miss again, and you have an ace.
+keys and then Space. With Shift, an arrow is worth 10, on a slider too. On each new hole, a red ball
+shows your favorite shot failing and a gold one shows your miss dropping. Hit that miss again, and
+you have an ace.
 
 Scroll down the map for earlier holes. The notebook shows which habit is in the lead, and the
 scorecard has the log of every stroke.
@@ -58,13 +44,49 @@ scorecard has the log of every stroke.
   sign says why.
 - **Scoring.** Water sends the ball back, and costs only that stroke. After eight strokes the ball
   is picked up, and the hole scores nine. Par is 3, or 2 on a plain hole.
-- **There's no way to stop, or to start over,** short of clearing the site's data. Each stroke is
-  saved in the browser as it's hit, and there's room for about 1,500 to 2,500 holes. If a save
-  fails, the page says so and plays on, and saves it all with the first move after there's room.
-- **Tabs share one round.** The tab that ends a hole walks on and shows the replays. If it's closed
-  or hidden first, another walks on about ten seconds after the stroke.
+- **There's no way to stop, or to start over,** short of clearing the site's data with the page
+  closed. Each stroke is saved as it's hit, and outlasts a crash two seconds later. A round is saved
+  for as long as the browser gives the site room, at about 2.5 KB a hole. If a save is refused, the
+  page says so and plays on, and tries again every two seconds until it's all saved.
+- **No round is shown or played until the saved one has been read.** If the browser won't let it be
+  read, the page says so and keeps trying. A damaged save is put aside as `round.unread`, at the
+  first stroke of a new round.
+- **An earlier version's round carries over by itself.** It's removed from local storage only once
+  it's all in the new save, and it never replaces later play.
+- **Tabs share one round.** If two putt at once, the stroke that's saved second is played after the
+  first. The tab that ends a hole walks on and shows the replays. If it's closed or hidden first,
+  another walks on about ten seconds after the stroke.
+- **On a phone held sideways,** the caption is below the controls, and not on the map.
 - **A drag is how far the hand has moved,** even if the map scrolls under it. A key that's held down
   is one stroke.
+
+## Limits
+
+- **A player who only ever hits one shot gets plain holes.** That shot is both the favorite and the
+  miss, and can't both fail and drop.
+- **A windmill rules out the named miss and the obvious shot** as aces that are aimed at the flag.
+  Other aces are fair finds, and about one such hole in four has one within 4° of the flag.
+- **A save's strokes aren't checked as it's read,** though its designs and the order of its holes
+  are. So one that's edited by hand can have any scores and citations, can use a miss twice, and can
+  have a hole that can't be drawn.
+
+Saving has these limits:
+
+- Play that the browser refused to save is lost if the tab is closed or reloaded before there's
+  room. A browser that's short of room may also clear the site's data by itself.
+- If another tab saves different play meanwhile, the tab that was refused plays on by itself, with
+  its warning, and never saves again. A reload takes it to the saved round.
+- Two tabs that putt at once make just one stroke if they hit the same shot, or if the first ends
+  the hole. A tab that's overtaken while its disk stalls keeps only its latest stroke.
+- Tabs take turns by a lock, which a browser only gives a site on https or localhost. Elsewhere, two
+  tabs that save at the same moment can overwrite each other.
+- When the save can't be reached, a note in local storage tells the page that there's one to wait
+  for. A crash just after the very first save can lose that note. If the save then can't be reached
+  either, the page shows a new round, or the earlier version's, which won't replace the saved one.
+- Earlier versions of the page don't find the new save. An old tab that's still open starts another
+  round, which isn't carried over.
+- A damaged save that's put aside overwrites an earlier one. If there's no room to put it aside,
+  it stays where it is, and the new round may not be saved until there is.
 
 ## The rules, and how they're kept
 
@@ -79,8 +101,8 @@ scorecard has the log of every stroke.
   round)
 - **A new hole doesn't reward the habit that it blocks.** Neither the chosen miss nor the obvious
   shot at the flag is a hole in one that shows that habit. This is checked on every draft too, but
-  not when a saved round is read, so an older hole may break it. What's proved is that no new hole
-  skips the check, and the check itself is only tested. (design, round)
+  not when a saved round is read, so an older hole may break it. Which shot is the obvious one is
+  only tested. (design, round)
 - **The log says what happened.** Each stroke is numbered by its place, and is played from the tee or
   from where the last one left the ball. Its ending, bank, roll and resting place are the physics'
   own, and the cup is measured from where the ball lay. The log is every stroke once, in order.
@@ -97,8 +119,13 @@ scorecard has the log of every stroke.
 - **Finished holes and their scores never change.** No move removes a hole, redesigns one, takes a
   stroke back, or adds a stroke to a finished hole. A hole is finished when the ball drops or after
   eight strokes, and scores its strokes, or nine if it's picked up. (round, hole)
-- **The page only makes moves.** Nothing on it writes to storage but `save` in game.stet and the
-  mute button, and nothing calls `Round.new` while the page runs. (app)
+- **A save undoes no play.** A round is only written if it has every hole and stroke of the saved
+  round that it's compared with, and the same finished holes and scores. That's checked on every
+  save. A save that was found to be damaged isn't written over until it has been put aside. (cards,
+  round)
+- **The page has no other way to save or start a round.** Nothing on it writes to storage but
+  `cards.write`, pocket.stet and the mute button. While it runs, nothing calls `Round.new`, and only
+  `cards.read` calls `Round.from_holes`. (app)
 - **The round never ends.** No move crashes or hangs, short of running out of memory, and walking on
   always leaves a hole to play. (round)
 
@@ -109,17 +136,12 @@ scorecard has the log of every stroke.
   it moves, which rail it touched first, which side a rail is on, and the sums for lengths and
   bearings are only tested. A rail that's within 30° of running across the map is on neither side,
   so a dogleg's elbow is never a bank and is never flooded.
-- **At the line that saves.** That `save` applies its move to the newest saved round and does no
-  more, and that muting leaves the round alone, are only tested. Page tests compare what's saved
-  with a round that's played beside it: for 20 holes, at hole 100, in two tabs and with a full store.
-- **At the browser's storage.** Two tabs that save within a few milliseconds can lose a stroke, and
-  a browser that's killed can lose its last minute, so that finished holes have to be played again.
-  A reload loses whatever a full store refused. If another tab saves first, the tab that was refused
-  plays on by itself and never saves again until it's reloaded. A save that can't be read is put
-  aside, and a new round begins, which isn't saved if there's no room for both.
-- **At a save that's edited by hand.** Reading one checks its designs and the order of its holes,
-  but not its strokes. So it can have any scores and citations, can use a miss twice, and can have
-  a hole that can't be drawn.
+- **At the browser's storage.** It's only tested that a save is compared with the newest round,
+  that the files read back as the round that was written, and that putting them aside copies them
+  all. So is all of saving.stet, which loads, retries, follows other tabs and carries an old round
+  over. Page tests compare what's saved with a round that's played beside it. The scripts in test/
+  run a real Chromium, which they kill, take past hole 2,200, race three tabs in, and give storage
+  that's slow, shut or gives out partway.
 
 **Only tested:**
 
@@ -135,7 +157,7 @@ The sounds aren't tested.
 
 ## The code
 
-It's all in site/src, with each file's tests and styles beside it.
+It's all in site/src, with each file's tests and styles beside it. test/ has the scripts.
 
 | Part | Files |
 |-|-|
@@ -144,9 +166,14 @@ It's all in site/src, with each file's tests and styles beside it.
 | Building a hole | greenskeeper chooses the brief. builder makes drafts with outlines, hazards and routing. design judges them, with remedies for the habit's hazard, and stock has the fixed holes |
 | Words | notes, words |
 | State | game, aiming, keys, replays, playback, sound |
+| Saving | saving keeps the tab's round and the saved one the same. cards has the files, of fifty holes each, and pocket has what's in local storage |
 | The map | course, plot, green, ball, sign, garden, scenery, drawing |
 | The clubhouse | app, scoreboard, controls, notebook, tools, records, help |
 
 The page uses Stet's look, icons, dialog, tabs, toasts, shortcuts and data_table. It leaves out
 extra/zoomable, since a drag on the map has to be a putt and not a pan, and that part frames one
 whole picture while this map has no end. The map is a long list that scrolls instead.
+
+It saves with `Storage`'s files and not `storage.records`, where the later save wins, so that a tab
+that had fallen behind could overwrite a finished hole. The warning about a refused save isn't a
+toast, since it has to last just as long as the refusal does.
