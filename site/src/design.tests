@@ -39,6 +39,11 @@ test "a layout is refused if it catches the favorite shot, but hasn't the habit'
   expect Design.tailored(box(pieces: [canal()]), brief) is not none
 }
 
+test "the obvious shot is at the cup, with five points to spare" {
+  expect shot_at_flag(box()) == Shot { aim: 0, power: 45 }
+  expect shot_at_flag(Layout { ..box(), cup: at(50, 350) }) == Shot { aim: -37, power: 30 }
+}
+
 test "a saved design isn't read if its sign would name the wrong hazard" {
   brief = Brief { miss: miss(), block: left_bank() }
   design = Design.tailored(box(pieces: [canal()]), brief) else panic("it's flooded")
