@@ -69,6 +69,17 @@ await test("a reload doesn't take back a stroke that's still being saved", async
   assert.deepEqual(await scoreboard(tab), ["3", "1", "−2"])
 })
 
+await test("a long round has moved before it takes a stroke", async browser => {
+  await saveTheOldWay(browser, 500)
+  const tab = await browser.open("/", () => {
+    new MutationObserver(() => {
+      if (document.querySelector("#putt")) window.hadMoved ??= !localStorage.round
+    }).observe(document, { childList: true, subtree: true })
+  })
+  await ready(tab)
+  assert(await tab.run(() => window.hadMoved))
+})
+
 function abortWritesAfter(allowed) {
   const begin = IDBDatabase.prototype.transaction
   IDBDatabase.prototype.transaction = function (...args) {

@@ -8,7 +8,7 @@ import ./round { Round }
 pub const folder = "round/"
 
 // Every card but the last is full, so saved rounds couldn't be read if this changed.
-const holes_per_card = 50
+pub const holes_per_card = 50
 
 data Card { holes: List<Hole> }
 Card is Json { is_saved = true }

@@ -65,6 +65,18 @@ pub helper saved_round(on.outside_change) {
 
   fn read_and_write() {
     await read()
+    if @is_loading {
+      @is_refused = false
+
+      // A long round is carried over before it's shown, or the first stroke would be unsaved until
+      // all its cards were written. If that's refused, so is the write below.
+      if @value.holes.size > cards.holes_per_card {
+        await write() catch _ {}
+      }
+
+      finish_loading()
+    }
+
     await write()
     @is_refused = false
   }
@@ -86,8 +98,6 @@ pub helper saved_round(on.outside_change) {
     }
 
     @found = latest
-    if @is_loading { @is_refused = false }
-    finish_loading()
   }
 
   fn write() {
