@@ -53,7 +53,7 @@ scorecard has the log of every stroke.
   first stroke of a new round.
 - **An earlier version's round carries over by itself.** It's removed from local storage only once
   it's all in the new save, and it never replaces later play. One of over fifty holes is moved
-  before it's shown, which adds about a third of a second to that one load at 2,000 holes.
+  before it's shown, which adds 0.4 to 1 second to that one load at 2,000 holes.
 - **Tabs share one round.** If two putt at once, the stroke that's saved second is played after the
   first. The tab that ends a hole walks on and shows the replays. If it's closed or hidden first,
   another walks on about ten seconds after the stroke.
