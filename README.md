@@ -23,11 +23,32 @@ you have an ace.
 Scroll down the map for earlier holes. The notebook shows which habit is in the lead, and the
 scorecard has the log of every stroke.
 
+## The contest
+
+- **Caught.** A hole that blocks a habit catches you at the first stroke that doesn't drop, and
+  either shows that habit or ends in water. Other holes catch nobody.
+- **Habit broken.** Holing out uncaught on such a hole breaks its habit, whatever the score.
+- **Miss redeemed.** That's a hole in one within 5°, the short way round, and 10 points of power of
+  the hole's named miss.
+- **Whose hole.** It's the greenskeeper's if you're caught or pick up. Otherwise it's yours at par
+  or better, and halved above par.
+- **Forgiveness.** Breaking a habit forgives all its marks, up to the end of that hole. Those strokes
+  no longer count for that habit, and aren't cited or trapped for it. They still count for other
+  habits, can still be the chosen miss, and stay in the log. The next sign opens by conceding the
+  habit. If he blocks it again while some of the last eight strokes are from the hole where you last
+  broke it, or earlier, his sign counts only the later ones.
+- **Matches.** Each nine holes are a match, and all nine are played. Whoever took more wins. If it's
+  level, you win if you redeemed a miss in that match, and otherwise it's halved.
+- **An older save** gets its stamps, matches and forgiveness from its log. The holes that it already
+  has keep their designs and their signs' words, even one that cites a mark that's now forgiven.
+
+None of this shows until the ball has stopped.
+
 ## Decisions that the brief left open
 
-- **A habit** has to show in at least two of the last eight strokes. With no habit, the hole is
-  still built for a miss, and its sign says that none was found. A tie goes to the one that's
-  higher in this table. On open green, a point of power rolls the ball ten units.
+- **A habit** has to show, unforgiven, in at least two of the last eight strokes. With no habit, the
+  hole is still built for a miss, and its sign says that none was found. A tie goes to the one
+  that's higher in this table. On open green, a point of power rolls the ball ten units.
 
   | Habit | A stroke shows it if | The next hole has |
   |-|-|-|
