@@ -7,7 +7,7 @@ with test_tabs
 test "a finished hole stays on the map with its score and its strokes, below the next" {
   tab = start()
   play_first_hole(tab)
-  expect caption(tab) == "Par. The greenskeeper is taking notes…"
+  expect caption(tab) == "Par. Your hole. The greenskeeper is taking notes…"
   expect tab.count(css(".plot")) == 1
 
   wait(5s)

@@ -110,6 +110,10 @@ pub fn Design.brief(self) -> Brief? {
   if @plan is :tailored(brief) { brief } else { none }
 }
 
+pub fn Design.blocked_habit(self) -> Habit? {
+  if @plan is :tailored(brief) and brief.block is some(block) { block.habit } else { none }
+}
+
 pub fn Design.par(self) -> Int {
   if @plan is :plain(_) { 2 } else { 3 }
 }

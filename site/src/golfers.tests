@@ -1,7 +1,7 @@
 // Imaginary golfers, for tests that need a whole round.
 import random { Rng }
 import ./hole { Hole }
-import ./physics { Shot }
+import ./physics { Aim, Power, Shot }
 import ./round { Round }
 
 pub type Style = steady | lefty | righty | slugger | timid | wild
@@ -36,3 +36,17 @@ pub fn Style.play(self, holes: Int, seed: Int = 1) -> Round {
 
   round
 }
+
+// The round after these shots, walking on from each hole as it ends.
+pub fn played(shots: [(Aim, Power)], from: Round = Round()) -> Round {
+  var round = copy from
+  for (aim, power) in shots {
+    _ = round.play(Shot { aim, power })
+    round.walk_on()
+  }
+
+  round
+}
+
+// It's one up on the tee of hole 2, which floods the left rail and is built for 30° left at 50%.
+pub fn on_flooded_hole() -> Round { played([(-30, 50), (-90, 20), (45, 20)]) }

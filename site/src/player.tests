@@ -25,6 +25,10 @@ pub fn putt(tab: BrowserTab, aim: Int, power: Int) {
   while caption(tab).is_empty() { wait(300ms) }
 }
 
+pub fn stamps_on(tab: BrowserTab, hole: Int) -> List<Text> {
+  tab.texts(css("#hole-{hole} .stamps li"))
+}
+
 pub fn ball(tab: BrowserTab) -> Text? { tab.attribute(css(".ball.yours"), "transform") }
 
 // The round that's on the cards, read without the page's own reader.

@@ -19,6 +19,13 @@ h2 { font: 700 1.7rem/1.1 var(--font-heading) }
 h2, p { margin: 0 }
 .words { font: 1.05rem/1.35 var(--font-heading) }
 
+.stamps { display: flex; flex-wrap: wrap; gap: 6px 8px; margin: 0; padding: 0; list-style: none }
+.stamps li { margin: 0; padding: 1px 8px; border: 2px solid; border-radius: 4px; font-size: 0.85rem; font-weight: 800; rotate: -3deg }
+.stamps li:nth-child(even) { rotate: 2deg }
+.won { color: #1f6b4a }
+.lost { color: #c93a2c }
+.halved { color: #77694a }
+
 .exhibit { display: flex; gap: 12px; align-items: center; padding-top: 12px; border-top: 1px dashed #cdbf9b }
 .exhibit .words { font-size: 1rem }
 .favorite { --tone: #c93a2c }

@@ -7,6 +7,7 @@ import ./layout { Layout, plot_height, plot_width }
 import ./notes { Exhibit }
 import ./physics { roll }
 import ./replays
+import ./contest { stamps_of }
 import ./words
 
 pub view Sign(hole: Hole) {
@@ -15,6 +16,11 @@ pub view Sign(hole: Hole) {
       <p>"Hole {hole.number} · Par {hole.design.par()}"</p>
       <h2>{notes.title(hole)}</h2>
     </header>
+    if stamps_of(hole) is some(stamps) {
+      <ul class="stamps {stamps.outcome.name}" aria-label="Stamps">
+        for label in words.stamp_labels(stamps) { <li>{label}</li> }
+      </ul>
+    }
     for i, paragraph in notes.paragraphs(hole) key i {
       if paragraph.exhibit is some(exhibit) {
         <div class="exhibit {exhibit.role.name}">

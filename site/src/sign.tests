@@ -1,5 +1,7 @@
 import test_tabs { css, wait }
-import ./player { play_first_hole, putt, start }
+import ./golfers { on_flooded_hole }
+import ./physics { Aim, Power }
+import ./player { caption, play_first_hole, putt, resume, stamps_on, start }
 
 with test_tabs
 
@@ -47,4 +49,26 @@ test "eight of the same shot can't be both blocked and perfect, so that hole is 
   for _ in 0..8 { putt(tab, 0, 1) }
   wait(5s)
   expect tab.has_text(css("#hole-2 .words"), "nothing that I built passed its replays")
+}
+
+test "a finished hole's sign is stamped, and the caption says whose it is" {
+  (shots, said, stamped) = each<(List<(Aim, Power)>, Text, List<Text>)>(
+    ([(-30, 60)], "Hole in one. Your hole.", ["Your hole", "Habit broken", "Miss redeemed"]),
+    ([(-30, 80)], "Hole in one. Your hole.", ["Your hole", "Habit broken"]),
+    (
+      [(-90, 20), (-30, 50)],
+      "Birdie. Greenskeeper's hole.",
+      ["Greenskeeper's hole", "Caught on stroke 1"],
+    ),
+    ([(180, 1), (180, 1), (180, 1), (155, 90)], "Bogey. Halved.", ["Halved", "Habit broken"]),
+    (List.filled(8, (180, 3)), "Picked up. Greenskeeper's hole.", ["Greenskeeper's hole"]),
+  )
+  tab = resume(on_flooded_hole())
+  for (aim, power) in shots {
+    expect stamps_on(tab, 2) == []
+    putt(tab, aim, power)
+  }
+
+  expect caption(tab) == "{said} The greenskeeper is taking notes…"
+  expect stamps_on(tab, 2) == stamped and stamps_on(tab, 1) == ["Your hole"]
 }

@@ -2,6 +2,7 @@
 import ./design { Plan }
 import ./hole { Hole, most_strokes }
 import ./physics { Ending, Shot }
+import ./contest { Outcome, Stamps, stamps_of }
 import ./stroke { Stroke }
 
 pub fn aim(degrees: Int) -> Text {
@@ -39,9 +40,27 @@ pub fn verdict(hole: Hole) -> Text {
   }
 }
 
+table whose_hole(outcome: Outcome) -> Str {
+  :won    => "Your hole"
+  :lost   => "Greenskeeper's hole"
+  :halved => "Halved"
+}
+
+pub fn caught(stroke: Int) -> Text { "Caught on stroke {stroke}" }
+
+pub fn stamp_labels(stamps: Stamps) -> List<Text> {
+  var labels: List<Text> = [whose_hole(stamps.outcome)]
+  if stamps.broken is not none { labels.push("Habit broken") }
+  if stamps.is_redeemed { labels.push("Miss redeemed") }
+  if stamps.caught_on is some(stroke) { labels.push(caught(stroke)) }
+  labels
+}
+
 // What to tell a player whose ball is still.
 pub fn situation(hole: Hole) -> Text {
-  if hole.is_finished() { return "{verdict(hole)}. The greenskeeper is taking notes…" }
+  if stamps_of(hole) is some(stamps) {
+    return "{verdict(hole)}. {whose_hole(stamps.outcome)}. The greenskeeper is taking notes…"
+  }
 
   last = hole.strokes.last() else return on_the_tee(hole.design.plan)
   next = if last.number + 1 == most_strokes { "Last stroke." } else { "Stroke {last.number + 1}." }
