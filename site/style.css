@@ -25,6 +25,7 @@
   grid-template:
     "course header" auto
     "course score" auto
+    "course contest" auto
     "course controls" auto
     "course notebook" minmax(0, 1fr)
     "course tools" auto
@@ -68,6 +69,7 @@
   .club {
     grid-template:
       "header score" auto
+      "contest contest" auto
       "course course" minmax(0, 1fr)
       "controls controls" auto
       "tools tools" auto

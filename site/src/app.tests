@@ -1,5 +1,5 @@
 import test_tabs { BrowserTab, becomes_true, css, wait }
-import ./golfers { Style }
+import ./golfers { Style, holes_that_went }
 import ./player { resume, ball, caption, line_up, putt, start }
 
 with test_tabs
@@ -57,7 +57,7 @@ fn expect_clear_caption(tab: BrowserTab, width: Int, height: Int) {
   expect box.x >= 0.0 and box.x + box.width <= F64(width)
   expect box.y >= 0.0 and box.y + box.height <= F64(height)
   expect not tab.overflows_horizontally(css(".caption"))
-  for part in [".open > svg", ".open .flag", ".controls", ".scoreboard", ".tools"] {
+  for part in ["#course", ".controls", ".scoreboard", ".contest", ".tools"] {
     expect not box.overlaps(tab.bounding_box(css(part)))
   }
 }
@@ -86,6 +86,15 @@ test "on any phone held sideways, the longest and shortest captions cover nothin
   putt(tab, 180, 1)
   expect caption(tab) == "Stroke 2."
   expect_clear_caption_sideways(tab)
+}
+
+test "on any phone held sideways, the caption that ends a match covers nothing" {
+  set_time_limit(120s)
+  tab = resume(Round.from_holes(holes_that_went("rwww lll h .")) else panic("they're in order"))
+  for _ in 0..8 { putt(tab, 180, 3) }
+  expect_clear_caption_sideways(tab)
+  expect caption(tab)
+    == "Picked up. Greenskeeper's hole. You win match 1 by 4 to 4, with a miss redeemed. The greenskeeper is taking notes…"
 }
 
 test "the round goes on when it can't be saved, and the player is told" {

@@ -1,6 +1,5 @@
 import ./golfers { on_flooded_hole, played }
 import ./physics { Aim, Power }
-import ./round { Round }
 
 fn on_hole_two(shots: [(Aim, Power)]) -> Hole { played(shots, from: on_flooded_hole()).holes[1] }
 

@@ -1,6 +1,7 @@
 // The saved round, and the ball that's rolling in it.
 import ./geometry { Vector }
 import ./layout { Layout }
+import ./matches
 import ./physics { Ending, Shot, most_steps, roll, steps_per_second }
 import ./playback { play_back }
 import ./round { log_of }
@@ -26,6 +27,7 @@ pub var sinking: Ending? = none
 
 pub live holes = @saved.value.holes_before(@rolling)
 pub live current = @holes[@holes.size - 1]
+pub live current_match = matches.through(@holes, @holes.size)
 pub live log = log_of(@holes)
 pub live ball = if @rolling is none { @current.ball().vector() } else { @rolling_place }
 pub live is_rolling = @rolling is not none

@@ -3,6 +3,7 @@ import random { Rng }
 import ./hole { Hole }
 import ./physics { Aim, Power, Shot }
 import ./round { Round }
+import ./stroke { Stroke }
 
 pub type Style = steady | lefty | righty | slugger | timid | wild
 
@@ -50,3 +51,27 @@ pub fn played(shots: [(Aim, Power)], from: Round = Round()) -> Round {
 
 // It's one up on the tee of hole 2, which floods the left rail and is built for 30° left at 50%.
 pub fn on_flooded_hole() -> Round { played([(-30, 50), (-90, 20), (45, 20)]) }
+
+// Copies of that hole, one for each letter. It's won, won with its miss redeemed, lost or halved,
+// and a dot is still on the tee.
+pub fn holes_that_went(script: Str) -> List<Hole> {
+  tee = on_flooded_hole()
+  var holes = List<Hole>()
+  for letter in script.replace(" ", "").bytes {
+    shots: List<(Aim, Power)> = match letter {
+      'w' => [(-30, 80)]
+      'r' => [(-30, 50)]
+      'l' => [(-90, 20), (-30, 50)]
+      'h' => [(180, 1), (180, 1), (180, 1), (155, 90)]
+      else => []
+    }
+
+    var round = copy tee
+    for (aim, power) in shots { _ = round.play(Shot { aim, power }) }
+    number = holes.size + 1
+    strokes = round.current().strokes.map(it => Stroke { ..it, hole: number })
+    holes.push(Hole { ..round.current(), number, strokes })
+  }
+
+  holes
+}

@@ -25,6 +25,10 @@ pub fn putt(tab: BrowserTab, aim: Int, power: Int) {
   while caption(tab).is_empty() { wait(300ms) }
 }
 
+pub fn standing(tab: BrowserTab) -> Text { tab.texts(css(".standing")).join("") }
+
+pub fn threat(tab: BrowserTab) -> Text { tab.texts(css(".threat")).join("") }
+
 pub fn stamps_on(tab: BrowserTab, hole: Int) -> List<Text> {
   tab.texts(css("#hole-{hole} .stamps li"))
 }

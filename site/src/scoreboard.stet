@@ -1,4 +1,5 @@
-// The running score.
+// The running score, and the state of the contest.
+import ./contest { caught_on }
 import ./game
 import ./words
 
@@ -13,4 +14,20 @@ pub view Scoreboard() {
     </div>
     <div><dt>"Round"</dt><dd>{words.to_par(@over_par)}</dd></div>
   </dl>
+  <div class="contest">
+    <p class="standing">
+      <span>"Match {game.current_match.number} "</span> <b>{words.standing(game.current_match)}</b>
+    </p>
+    <p class="threat" aria-live="polite"><Threat/></p>
+  </div>
+}
+
+view Threat() {
+  if not game.current.is_finished() and game.current.design.blocked_habit() is some(habit) {
+    if caught_on(game.current) is some(stroke) {
+      <b class="caught">{words.caught(stroke)}</b>
+    } else {
+      <span>"Avoid "</span> <b>{habit.label}</b>
+    }
+  }
 }

@@ -1,5 +1,6 @@
 import test_tabs { css, wait }
-import ./player { putt, start }
+import ./golfers { on_flooded_hole }
+import ./player { caption, line_up, putt, resume, stamps_on, standing, start, threat }
 
 with test_tabs
 
@@ -21,4 +22,54 @@ test "each tee starts with the sliders back in the middle" {
   putt(tab, 22, 80)
   wait(3s)
   expect tab.texts(css(".controls b")) == ["straight up", "40%"]
+}
+
+test "the habit to avoid is named until the ball stops in the water, and the hole is then lost" {
+  tab = resume(on_flooded_hole())
+  line_up(tab, -90, 20)
+  tab.click("Putt")
+  while caption(tab).is_empty() {
+    expect threat(tab) == "Avoid Banks left" and not tab.has_text(css("body"), "Caught")
+    wait(200ms)
+  }
+
+  expect threat(tab) == "Caught on stroke 1" and standing(tab) == "Match 1 1 up"
+  line_up(tab, -30, 50)
+  tab.click("Putt")
+  while caption(tab).is_empty() {
+    expect standing(tab) == "Match 1 1 up" and stamps_on(tab, 2) == []
+    wait(200ms)
+  }
+
+  expect threat(tab) == "" and standing(tab) == "Match 1 All square"
+  wait(2s)
+  expect threat(tab) == "Avoid Banks left"
+  expect tab.texts(css("#hole-3 .words"))[0]
+    .starts_with("You banked left on 2 of your last 5 strokes")
+}
+
+test "a hole that blocks nothing has no habit to avoid" {
+  tab = start()
+  expect threat(tab) == "" and standing(tab) == "Match 1 All square"
+}
+
+test "the match and the habit stay in view on a phone, clear of the hole" {
+  set_time_limit(120s)
+  tab = resume(on_flooded_hole())
+  for said in ["Avoid Banks left", "Caught on stroke 1"] {
+    for (width, height) in [(320, 568), (390, 844), (568, 320), (932, 430), (1280, 800)] {
+      tab.resize(width, height)
+      expect threat(tab) == said and not tab.overflows_horizontally(css(".contest"))
+      for part in [".standing", ".threat"] {
+        box = tab.bounding_box(css(part))
+        expect box.x >= 0.0 and box.x + box.width <= F64(width)
+        expect box.y >= 0.0 and box.y + box.height <= F64(height) and box.height > 10.0
+        for other in ["#course", ".caption", ".controls", ".scoreboard"] {
+          expect not box.overlaps(tab.bounding_box(css(other)))
+        }
+      }
+    }
+
+    putt(tab, -90, 20)
+  }
 }

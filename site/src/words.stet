@@ -1,6 +1,7 @@
 // How shots, strokes and scores are put into words.
 import ./design { Plan }
 import ./hole { Hole, most_strokes }
+import ./matches { Match }
 import ./physics { Ending, Shot }
 import ./contest { Outcome, Stamps, stamps_of }
 import ./stroke { Stroke }
@@ -56,10 +57,26 @@ pub fn stamp_labels(stamps: Stamps) -> List<Text> {
   labels
 }
 
-// What to tell a player whose ball is still.
-pub fn situation(hole: Hole) -> Text {
+pub fn standing(score: Match) -> Text {
+  lead = score.won - score.lost
+  if lead == 0 { "All square" } else if lead > 0 { "{lead} up" } else { "{-lead} down" }
+}
+
+pub fn match_result(score: Match) -> Text? {
+  Match { number, won, lost, .. } = score
+  match try score.outcome() {
+    :won if won == lost => "You win match {number} by {won} to {lost}, with a miss redeemed."
+    :won => "You win match {number} by {won} to {lost}."
+    :lost => "The greenskeeper wins match {number} by {lost} to {won}."
+    :halved => "Match {number} is halved, {won} to {lost}."
+  }
+}
+
+// What to tell a player whose ball is still. `score` is the hole's match.
+pub fn situation(hole: Hole, score: Match) -> Text {
   if stamps_of(hole) is some(stamps) {
-    return "{verdict(hole)}. {whose_hole(stamps.outcome)}. The greenskeeper is taking notes…"
+    decision = match_result(score).map(it => " {it}") else ""
+    return "{verdict(hole)}. {whose_hole(stamps.outcome)}.{decision} The greenskeeper is taking notes…"
   }
 
   last = hole.strokes.last() else return on_the_tee(hole.design.plan)

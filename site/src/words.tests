@@ -16,6 +16,7 @@ test "the player is told about water and sand" {
     (Ending.sand, "In the sand, so hit it harder. Stroke 2."),
   ] {
     strokes: List<Stroke> = [Stroke { ..stroke_in_box(10, 20), ending }]
-    expect situation(Hole { number: 1, design: Design.opening(), strokes }) == told
+    hole = Hole { number: 1, design: Design.opening(), strokes }
+    expect situation(hole, matches.through([hole], 1)) == told
   }
 }
