@@ -1,5 +1,5 @@
 // The contest on one hole. It's all worked out from the hole's strokes, so none of it is saved.
-import ./habits { Habit, is_sighting }
+import ./habits { Habit, Pardons, is_sighting }
 import ./hole { Hole }
 import ./physics { Shot }
 import ./stroke { Stroke }
@@ -71,6 +71,20 @@ pub fn broken_habit(hole: Hole) -> Habit? {
   claim every habit: Habit { (result == some(habit)) == was_broken(habit, hole) }
 
   if hole.is_holed() and caught_on(hole) is none { hole.design.blocked_habit() } else { none }
+}
+
+// `holes` are a round's, in order.
+pub fn pardons_after(holes: [Hole]) -> Pardons {
+  claim every habit: Habit {
+    result.get(habit) == holes.last_where(hole => was_broken(habit, hole))?.number
+  }
+
+  var pardons = Pardons()
+  for hole in holes {
+    if broken_habit(hole) is some(habit) { pardons[habit] = hole.number }
+  }
+
+  pardons
 }
 
 // This is none until the hole is finished.

@@ -9,8 +9,15 @@ import ./stock
 import ./stroke { Stroke }
 
 // `evidence` has the strokes that showed the habit, out of the last `studied`. `favorite` is the
-// one of them that the hole turns into a hazard.
-pub data Block is Json { habit: Habit, studied: Int, evidence: List<Stroke>, favorite: Stroke }
+// one of them that the hole turns into a hazard. If forgiveness cut the study short, `since` is the
+// hole on which the habit was last broken.
+pub data Block is Json {
+  habit: Habit,
+  studied: Int,
+  evidence: List<Stroke>,
+  favorite: Stroke,
+  since: Int? = none,
+}
 
 // What a hole is asked to do. There's no block if the player has no habit.
 pub data Brief is Json { miss: Stroke, block: Block? }

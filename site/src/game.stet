@@ -1,4 +1,5 @@
 // The saved round, and the ball that's rolling in it.
+import ./contest { pardons_after }
 import ./geometry { Vector }
 import ./layout { Layout }
 import ./matches
@@ -29,6 +30,7 @@ pub live holes = @saved.value.holes_before(@rolling)
 pub live current = @holes[@holes.size - 1]
 pub live current_match = matches.through(@holes, @holes.size)
 pub live log = log_of(@holes)
+pub live pardons = pardons_after(@holes)
 pub live ball = if @rolling is none { @current.ball().vector() } else { @rolling_place }
 pub live is_rolling = @rolling is not none
 pub live is_loading = @saved.is_loading

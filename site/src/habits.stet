@@ -14,6 +14,9 @@ pub table Habit | label: Str {
 
 pub Habit is Json
 
+// The last hole on which each habit was broken. Its marks are forgiven up to the end of that hole.
+pub type Pardons = Map<Habit, Int>
+
 // The greenskeeper studies this many of the latest strokes.
 pub const memory = 8
 
@@ -51,11 +54,17 @@ spec fn row_of(habit: Habit) -> Int {
   }
 }
 
-// Whether a habit shows more often than every other, or ties only with those that are lower down.
-pub spec fn is_leading(habit: Habit, strokes: [Stroke]) -> Bool {
+// Whether a stroke counts for a habit, by showing it on a later hole than any that broke it.
+pub spec fn is_mark(habit: Habit, stroke: Stroke, pardons: Pardons) -> Bool {
+  is_sighting(habit, stroke) and (if pardons.get(habit) is some(hole) { stroke.hole > hole })
+}
+
+// Whether a habit has more marks than every other, or ties only with those that are lower down.
+pub spec fn is_leading(habit: Habit, strokes: [Stroke], pardons: Pardons) -> Bool {
+  marks = habit.count_in(strokes, pardons)
   every other: Habit {
-    other.count_in(strokes) < habit.count_in(strokes)
-      or (other.count_in(strokes) == habit.count_in(strokes) and row_of(habit) <= row_of(other))
+    other.count_in(strokes, pardons) < marks
+      or (other.count_in(strokes, pardons) == marks and row_of(habit) <= row_of(other))
   }
 }
 
@@ -88,10 +97,20 @@ fn degrees_off_line(stroke: Stroke) -> Int {
   ((stroke.shot.aim - stroke.cup_bearing.floor_mod(360) + 180).floor_mod(360) - 180).abs()
 }
 
-pub fn Habit.count_in(self, strokes: [Stroke]) -> Int {
-  claim result == strokes.count(it => is_sighting(self, it))
+pub fn Habit.is_forgiven_in(self, stroke: Stroke, pardons: Pardons) -> Bool {
+  pardons.get(self) is some(hole) and stroke.hole <= hole
+}
 
-  strokes.count(it => @shows_in(it))
+pub fn Habit.has_mark_on(self, stroke: Stroke, pardons: Pardons) -> Bool {
+  claim result == is_mark(self, stroke, pardons)
+
+  @shows_in(stroke) and not @is_forgiven_in(stroke, pardons)
+}
+
+pub fn Habit.count_in(self, strokes: [Stroke], pardons: Pardons) -> Int {
+  claim result == strokes.count(it => is_mark(self, it, pardons))
+
+  strokes.count(it => @has_mark_on(it, pardons))
 }
 
 // The end of the log, which is all that the greenskeeper remembers.
@@ -102,18 +121,18 @@ pub fn recent(log: [Stroke]) -> [Stroke] {
   log[max(log.size - memory, 0)..]
 }
 
-// Whether a habit shows often enough to count, and no other shows more often.
-pub fn Habit.is_favorite_in(self, strokes: [Stroke]) -> Bool {
-  @count_in(strokes) >= fewest_sightings
-    and Habit.all.all(other => other.count_in(strokes) <= @count_in(strokes))
+// Whether a habit has enough marks, and no other has more.
+pub fn Habit.is_favorite_in(self, strokes: [Stroke], pardons: Pardons) -> Bool {
+  marks = @count_in(strokes, pardons)
+  marks >= fewest_sightings and Habit.all.all(other => other.count_in(strokes, pardons) <= marks)
 }
 
-pub fn favorite(strokes: [Stroke]) -> Habit? {
+pub fn favorite(strokes: [Stroke], pardons: Pardons) -> Habit? {
   claim if result is some(habit) {
-    habit.count_in(strokes) >= 2 and is_leading(habit, strokes)
+    habit.count_in(strokes, pardons) >= 2 and is_leading(habit, strokes, pardons)
   } else {
-    every habit: Habit { habit.count_in(strokes) < 2 }
+    every habit: Habit { habit.count_in(strokes, pardons) < 2 }
   }
 
-  Habit.all.first_where(habit => habit.is_favorite_in(strokes))
+  Habit.all.first_where(habit => habit.is_favorite_in(strokes, pardons))
 }

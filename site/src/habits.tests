@@ -40,10 +40,10 @@ test "aiming at the flag is within four degrees, and leaves out tap-ins" {
 
 test "the favorite is the commonest habit, once it has been seen twice" {
   (left, right, short) = (stroke_in_box(-45, 50), stroke_in_box(45, 50), stroke_in_box(10, 20))
-  expect favorite([]) is none
-  expect favorite([left, right, short]) is none
-  expect favorite([left, short, left, short, short]) == some(:falls_short)
-  expect favorite([right, right, left, left]) == some(:banks_left)
+  expect favorite([], Pardons()) is none
+  expect favorite([left, right, short], Pardons()) is none
+  expect favorite([left, short, left, short, short], Pardons()) == some(:falls_short)
+  expect favorite([right, right, left, left], Pardons()) == some(:banks_left)
 }
 
 test "only the last eight strokes are remembered" {
@@ -64,9 +64,20 @@ test "of any two habits that tie, the one that's higher in the table wins" {
   for higher in 0..5 {
     for lower in higher + 1..5 {
       (first, second) = (examples[higher], examples[lower])
-      expect favorite([first, first, second, second]) == some(table[higher])
-      expect favorite([second, second, first, first]) == some(table[higher])
-      expect favorite([first, second, first, second, second]) == some(table[lower])
+      expect favorite([first, first, second, second], Pardons()) == some(table[higher])
+      expect favorite([second, second, first, first], Pardons()) == some(table[higher])
+      expect favorite([first, second, first, second, second], Pardons()) == some(table[lower])
     }
+  }
+}
+
+test "a forgiven stroke doesn't count for the broken habit, but does for any other" {
+  // Each is a left bank that's too hard.
+  strokes = [1, 2, 2, 3].map(hole => Stroke { ..stroke_in_box(-90, 100), hole })
+  for (broken_on, marks) in [(1, 3), (2, 1), (3, 0)] {
+    pardons = Map.of([Habit.banks_left], habit => (habit, broken_on))
+    expect Habit.banks_left.count_in(strokes, pardons) == marks
+    expect Habit.hits_hard.count_in(strokes, pardons) == 4
+    expect favorite(strokes, pardons) == some(:hits_hard)
   }
 }

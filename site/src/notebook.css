@@ -13,6 +13,8 @@ li { display: flex; gap: 8px; align-items: center; justify-content: space-betwee
 i { width: 13px; height: 13px; border: 1.5px solid #e3d7b8; border-radius: 50%; transition: background 300ms }
 .played { border-color: #b3a47e }
 .marked { border-color: currentColor; background: currentColor }
+.struck { position: relative; background: #cdbf9b }
+.struck::after { content: ""; position: absolute; inset: calc(50% - 1px) -4px; background: var(--ink); rotate: -35deg }
 
 .verdict { margin-top: 12px; font: italic 1.05rem var(--font-heading) }
 strong { color: #c93a2c }

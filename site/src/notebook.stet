@@ -6,7 +6,7 @@ import ./words
 
 pub view Notebook() {
   live studied: List<Stroke> = habits.recent(game.log)
-  live favorite = habits.favorite(@studied)
+  live favorite = habits.favorite(@studied, game.pardons)
 
   <section class="notebook">
     <h2>"The greenskeeper's notebook"</h2>
@@ -39,16 +39,21 @@ pub view Notebook() {
 
 // There's a box for each stroke that's remembered, with the latest on the right.
 view Tally(habit: Habit, studied: List<Stroke>, is_favorite: Bool) {
+  fn is_struck(stroke: Stroke) -> Bool {
+    habit.shows_in(stroke) and habit.is_forgiven_in(stroke, game.pardons)
+  }
+
   <li class="tally {habit.name}" class.favorite={is_favorite}>
     <span class="name">{habit.label}</span>
     <span class="boxes" aria-hidden="true">
       for i in 0..memory {
         <i
           class.played={i < studied.size}
-          class.marked={studied.get(i) is some(stroke) and habit.shows_in(stroke)}
+          class.marked={studied.get(i) is some(stroke) and habit.has_mark_on(stroke, game.pardons)}
+          class.struck={studied.get(i) is some(stroke) and is_struck(stroke)}
         ></i>
       }
     </span>
-    <b>"{habit.count_in(studied)}"</b>
+    <b>"{habit.count_in(studied, game.pardons)}"</b>
   </li>
 }

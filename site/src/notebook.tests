@@ -1,5 +1,6 @@
 import test_tabs { BrowserTab, css, wait }
-import ./player { line_up, putt, start }
+import ./golfers { on_flooded_hole }
+import ./player { line_up, putt, resume, standing, start }
 
 with test_tabs
 
@@ -40,4 +41,19 @@ test "a stroke isn't marked until its ball stops, and is forgotten eight strokes
   expect counts(tab)[0] == "1"
   putt(tab, 0, 1)
   expect counts(tab)[0] == "0"
+}
+
+test "breaking a habit strikes its marks through as the ball drops, and leaves the others" {
+  tab = resume(on_flooded_hole())
+  for _ in 0..3 { putt(tab, 180, 1) }
+  line_up(tab, 155, 90)
+  tab.click("Putt")
+  wait(300ms)
+  expect counts(tab)[0] == "2" and tab.count(css(".struck")) == 0
+
+  wait(10s)
+  expect counts(tab)[0] == "0" and counts(tab)[3] == "3" and standing(tab) == "Match 1 1 up"
+  expect tab.count(css(".banks_left .marked")) == 0
+  expect tab.count(css(".struck")) == tab.count(css(".banks_left .struck")) >= 2
+  expect tab.texts(css(".verdict")) == ["To block next: Leaves it short"]
 }

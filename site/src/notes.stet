@@ -44,7 +44,11 @@ pub data Exhibit { role: Role, stroke: Stroke }
 
 // Whether a note opens with the block's own habit and its own count.
 spec fn charges_truly(text: Str, block: Block) -> Bool {
-  count = "on {block.evidence.size} of your last {block.studied} strokes, "
+  count = match block.since {
+    some(hole) => "on {block.evidence.size} of your {block.studied} strokes since hole {hole}, "
+    none => "on {block.evidence.size} of your last {block.studied} strokes, "
+  }
+
   match block.habit {
     :banks_left => text.starts_with("You banked left {count}")
     :banks_right => text.starts_with("You banked right {count}")
@@ -112,7 +116,11 @@ table apology(excuse: Excuse) -> Str {
 
 fn about_habit(layout: Layout, chosen: Block?) -> List<Paragraph> {
   block = chosen else return [Paragraph { text: "I can't find a habit in your last strokes. Yet." }]
-  count = "{block.evidence.size} of your last {block.studied} strokes"
+  count = match block.since {
+    some(hole) => "{block.evidence.size} of your {block.studied} strokes since hole {hole}"
+    none => "{block.evidence.size} of your last {block.studied} strokes"
+  }
+
   fate = if replay(layout, block.favorite).ending == :water { "for a swim" } else { "in the sand" }
   [
     Paragraph { text: "You {charge(block.habit)} on {count}, so {sentence(block.habit)}." },

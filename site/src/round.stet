@@ -1,8 +1,10 @@
 // The round: every hole so far, of which only the last can still be played.
 import json { Json }
+import ./contest { pardons_after, stamps_of, was_broken }
 import ./design { Design, rewards_habit }
 import ./greenskeeper { design_hole, is_honest }
 import ./hole { Hole, most_strokes }
+import ./matches
 import ./physics { Shot, roll }
 import ./stroke { Stroke }
 
@@ -24,6 +26,15 @@ pub type Round { pub readonly holes: List<Hole> }
       }
     }
   }
+  // Or other stamps, or another score for its match as far as that hole.
+  claim every method {
+    every i, hole in old @holes {
+      if hole.is_finished() {
+        stamps_of(@holes[i]) == stamps_of(hole)
+          and matches.through(@holes, i + 1) == matches.through(old @holes, i + 1)
+      }
+    }
+  }
   // Nor is a stroke ever taken back, even on the hole that's in play.
   claim every method {
     every i, hole in old @holes { @holes[i].strokes.starts_with(hole.strokes) }
@@ -40,7 +51,22 @@ pub type Round { pub readonly holes: List<Hole> }
   }
   // A new hole only cites what was already in the log.
   claim every method {
-    every i in (old @holes).size..@holes.size { is_honest(@holes[i].design.plan, (old self).log()) }
+    every i in (old @holes).size..@holes.size {
+      is_honest(@holes[i].design.plan, (old self).log(), pardons_after(old @holes))
+    }
+  }
+  // Once a habit is broken, nothing up to the end of that hole is cited or trapped for it again.
+  claim every method {
+    every i in (old @holes).size..@holes.size {
+      if @holes[i].design.plan is :tailored(brief) and brief.block is some(block) {
+        every hole in old @holes {
+          if was_broken(block.habit, hole) {
+            block.favorite.hole > hole.number
+              and every stroke in block.evidence { stroke.hole > hole.number }
+          }
+        }
+      }
+    }
   }
   // A new hole doesn't hand out an ace for the habit that its sign says is blocked.
   claim every method {
@@ -241,5 +267,5 @@ pub fn Round.walk_on(edit self) {
 
   number = @holes.size + 1
   spent = @holes.filter_map(hole => hole.design.brief()?.miss)
-  @holes.push(Hole { number, design: design_hole(number, @log(), spent) })
+  @holes.push(Hole { number, design: design_hole(number, @log(), spent, pardons_after(@holes)) })
 }

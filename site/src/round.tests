@@ -152,10 +152,31 @@ test "a round continues just those that it has been" {
   expect after(now).continues(after(before)) == now.starts_with(before)
 }
 
+// One round is too few to judge by, since a steady golfer's has anything from 8 to 18 belts.
 test "most holes have no belt, and no straight line to the cup" {
-  holes = each(Style.steady, Style.lefty, Style.slugger).play(30).holes
-  expect holes.count(hole => hole.design.layout.pieces.any(it => it.kind == :belt)) < 15
-  expect holes.count(hole => has_straight_ace(hole.design.layout)) < 8
+  set_time_limit(120s)
+  style = each(Style.steady, Style.lefty, Style.slugger)
+  holes = [1, 2, 3, 4].flat_map(seed => style.play(30, seed: seed).holes)
+  expect holes.count(hole => hole.design.layout.pieces.any(it => it.kind == :belt)) < 4 * 15
+  expect holes.count(hole => has_straight_ace(hole.design.layout)) < 4 * 8
+}
+
+// Each checksum is of the round that the page built before it forgave anything.
+test "until a habit is broken, the same strokes build the same course as they always did" {
+  (style, holes, seed, checksum) = each(
+    (Style.steady, 12, 19, 96588901),
+    (Style.lefty, 12, 1, 125566990),
+    (Style.righty, 12, 1, 64274444),
+    (Style.slugger, 12, 1, 494288169),
+    (Style.timid, 12, 2, 576325180),
+    (Style.wild, 6, 16, 452833037),
+  )
+  round = style.play(holes, seed: seed)
+  expect pardons_after(round.holes).size == 0
+
+  var sum = 0
+  for byte in json.encode(round).bytes { sum = (sum * 31 + Int(byte)) % 1_000_000_007 }
+  expect sum == checksum
 }
 
 const saved_round: [u8] = embed "saved_round.json"

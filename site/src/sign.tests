@@ -1,7 +1,9 @@
+import json
 import test_tabs { css, wait }
 import ./golfers { on_flooded_hole }
 import ./physics { Aim, Power }
-import ./player { caption, play_first_hole, putt, resume, stamps_on, start }
+import ./player { caption, play_first_hole, putt, resume, stamps_on, standing, start, threat }
+import ./round { Round }
 
 with test_tabs
 
@@ -71,4 +73,31 @@ test "a finished hole's sign is stamped, and the caption says whose it is" {
 
   expect caption(tab) == "{said} The greenskeeper is taking notes…"
   expect stamps_on(tab, 2) == stamped and stamps_on(tab, 1) == ["Your hole"]
+}
+
+// The page saved this before it forgave anything. Hole 2 was aced, and hole 3 blocks the same
+// habit.
+const saved_broken: [u8] = embed "saved_broken.json"
+
+test "an older round is stamped and forgiven from its log, and its signs keep their words" {
+  tab = resume(json.decode<Round>(saved_broken))
+  expect standing(tab) == "Match 1 2 up" and tab.texts(css(".falls_short b")) == ["0"]
+  expect stamps_on(tab, 2) == ["Your hole", "Habit broken", "Miss redeemed"]
+  expect tab.texts(css("#hole-3 .words"))[0]
+    == "You left it short on 2 of your last 4 strokes, so I've laid sand across the green."
+
+  putt(tab, 0, 10)
+  expect threat(tab) == "Caught on stroke 1"
+  putt(tab, 40, 10)
+  putt(tab, -5, 50)
+  expect tab.texts(css("#hole-3 .medal")) == ["3 Par"]
+  expect stamps_on(tab, 3) == ["Greenskeeper's hole", "Caught on stroke 1"]
+  expect standing(tab) == "Match 1 1 up" and tab.texts(css(".falls_short b")) == ["2"]
+
+  wait(2s)
+  tab.reload()
+  note = tab.texts(css("#hole-4 .words"))
+  expect note[0]
+    == "You left it short on 2 of your 3 strokes since hole 2, so I've laid sand across the green."
+  expect note[1].starts_with("Your shot from hole 3,")
 }
