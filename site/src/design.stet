@@ -29,7 +29,13 @@ pub Excuse is Json
 pub type Plan = opening | plain(Excuse) | tailored(Brief)
 pub Plan is Json
 
-pub type Design { pub readonly layout: Layout, pub readonly plan: Plan }
+// `conceded` is the habit that was broken on the hole before. It's saved, and not worked out from
+// the log, since a hole that was built before there was any forgiveness keeps its sign's words.
+pub type Design {
+  pub readonly layout: Layout,
+  pub readonly plan: Plan,
+  pub readonly conceded: Habit? = none,
+}
   // The chosen miss really was one, and the same aim and power drop it from this hole's tee.
   claim if @plan is :tailored(brief) {
     brief.miss.ending != :holed and roll(@layout, @layout.tee, brief.miss.shot).ending == :holed
@@ -79,6 +85,8 @@ pub fn Design.tailored(layout: Layout, brief: Brief) -> Design? {
 
   Design { layout, plan: :tailored(brief) }
 }
+
+pub fn Design.conceding(self, habit: Habit?) -> Design { Design { ..self, conceded: habit } }
 
 // Plays an earlier stroke's aim and power from another hole's tee.
 pub fn replay(layout: Layout, stroke: Stroke) -> Roll { roll(layout, layout.tee, stroke.shot) }

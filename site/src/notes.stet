@@ -1,5 +1,5 @@
-// What the greenskeeper writes on each hole's sign. A note is worked out from the hole's plan, so
-// it can only mention the habit and the strokes that the plan cites.
+// What the greenskeeper writes on each hole's sign. A note is worked out from the hole's design,
+// so it can only mention the habit and the strokes that the plan cites.
 import ./design { Block, Excuse, replay }
 import ./habits { Habit }
 import ./hole { Hole }
@@ -42,7 +42,19 @@ pub data Paragraph { text: Text, exhibit: Exhibit? = none }
 pub type Role = favorite | miss
 pub data Exhibit { role: Role, stroke: Stroke }
 
-// Whether a note opens with the block's own habit and its own count.
+// Whether a paragraph gives up this habit, by name.
+spec fn concedes_truly(text: Str, habit: Habit) -> Bool {
+  opening = "I concede. You've broken the habit of"
+  match habit {
+    :banks_left => text.starts_with("{opening} banking left,")
+    :banks_right => text.starts_with("{opening} banking right,")
+    :hits_hard => text.starts_with("{opening} hitting too hard,")
+    :falls_short => text.starts_with("{opening} leaving it short,")
+    :goes_straight => text.starts_with("{opening} aiming at the flag,")
+  }
+}
+
+// Whether a paragraph opens with the block's own habit and its own count.
 spec fn charges_truly(text: Str, block: Block) -> Bool {
   count = match block.since {
     some(hole) => "on {block.evidence.size} of your {block.studied} strokes since hole {hole}, "
@@ -74,6 +86,29 @@ spec fn presents(paragraph: Paragraph, role: Role, stroke: Stroke, opening: Str)
 }
 
 pub fn paragraphs(hole: Hole) -> List<Paragraph> {
+  claim if hole.design.conceded is some(habit) {
+    result.first() is some(first)
+      and concedes_truly(first.text, habit)
+      and first.exhibit is none
+      and result[1..] == about_plan(hole)
+  } else {
+    result == about_plan(hole)
+  }
+
+  habit = hole.design.conceded else return about_plan(hole)
+  text = "I concede. You've broken the habit of {vice(habit)}, and I've struck out its marks."
+  [Paragraph { text }] + about_plan(hole)
+}
+
+table vice(habit: Habit) -> Str {
+  :banks_left    => "banking left"
+  :banks_right   => "banking right"
+  :hits_hard     => "hitting too hard"
+  :falls_short   => "leaving it short"
+  :goes_straight => "aiming at the flag"
+}
+
+fn about_plan(hole: Hole) -> List<Paragraph> {
   spec layout = hole.design.layout
   claim if hole.design.plan is :tailored(brief) {
     result.last() is some(last) and presents(last, :miss, brief.miss, "On")

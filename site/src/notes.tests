@@ -1,3 +1,4 @@
+import ./design { Design }
 import ./golfers { Style }
 import ./layout { Piece, Side }
 import ./samples { stroke_in_box }
@@ -12,7 +13,7 @@ fn spans_the_plot(piece: Piece) -> Bool { piece.from.x == 0 and piece.to.x == 48
 
 test "whatever a note says was built is there on the hole" {
   for hole in each(Style.all).play(12).holes {
-    (note, pieces) = (paragraphs(hole)[0].text, hole.design.layout.pieces)
+    (note, pieces) = (paragraphs(hole).map(it => it.text).join(" "), hole.design.layout.pieces)
     expect note.contains("flooded the left rail") == is_canal(hole, :left)
     expect note.contains("flooded the right rail") == is_canal(hole, :right)
     expect note.contains("lake behind the cup")
@@ -44,4 +45,12 @@ test "a miss is described by what went wrong with it" {
   ]
   expect misses.map(miss => mishap(miss))
     == ["found the water", "found the sand", "came up short", "overdid it", "missed the cup"]
+}
+
+test "even a plain hole's sign opens by conceding" {
+  hole = Hole { number: 3, design: Design.plain(3, :no_miss).conceding(:hits_hard) }
+  expect paragraphs(hole).map(it => it.text) == [
+    "I concede. You've broken the habit of hitting too hard, and I've struck out its marks.",
+    "You haven't left me a miss to build on, so here's a plain hole. Do try to miss something.",
+  ]
 }

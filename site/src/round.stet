@@ -1,8 +1,9 @@
 // The round: every hole so far, of which only the last can still be played.
 import json { Json }
-import ./contest { pardons_after, stamps_of, was_broken }
+import ./contest { broken_habit, pardons_after, stamps_of, was_broken }
 import ./design { Design, rewards_habit }
 import ./greenskeeper { design_hole, is_honest }
+import ./habits { Habit }
 import ./hole { Hole, most_strokes }
 import ./matches
 import ./physics { Shot, roll }
@@ -65,6 +66,14 @@ pub type Round { pub readonly holes: List<Hole> }
               and every stroke in block.evidence { stroke.hole > hole.number }
           }
         }
+      }
+    }
+  }
+  // A new hole concedes a habit just when the one before broke it.
+  claim every method {
+    every i in (old @holes).size..@holes.size {
+      every habit: Habit {
+        (@holes[i].design.conceded == some(habit)) == was_broken(habit, @holes[i - 1])
       }
     }
   }
@@ -267,5 +276,6 @@ pub fn Round.walk_on(edit self) {
 
   number = @holes.size + 1
   spent = @holes.filter_map(hole => hole.design.brief()?.miss)
-  @holes.push(Hole { number, design: design_hole(number, @log(), spent, pardons_after(@holes)) })
+  design = design_hole(number, @log(), spent, pardons_after(@holes))
+  @holes.push(Hole { number, design: design.conceding(broken_habit(@current())) })
 }

@@ -1,6 +1,5 @@
 import ./builder { has_straight_ace }
 import ./golfers { Style }
-import ./habits { Habit }
 import ./physics { Aim, Power, most_steps }
 import ./samples { at }
 

@@ -1,5 +1,5 @@
 import json
-import test_tabs { css, wait }
+import test_tabs { BrowserTab, css, wait }
 import ./golfers { on_flooded_hole }
 import ./physics { Aim, Power }
 import ./player { caption, play_first_hole, putt, resume, stamps_on, standing, start, threat }
@@ -100,4 +100,34 @@ test "an older round is stamped and forgiven from its log, and its signs keep th
   expect note[0]
     == "You left it short on 2 of your 3 strokes since hole 2, so I've laid sand across the green."
   expect note[1].starts_with("Your shot from hole 3,")
+}
+
+test "an ace on the flooded hole is conceded and forgiven, after a reload and in a second tab too" {
+  set_time_limit(120s)
+  (playing, watching) = (start(), start())
+  for (aim, power) in [(-30, 50), (-90, 20), (45, 20)] { putt(playing, aim, power) }
+  expect stamps_on(playing, 1) == ["Your hole"] and standing(playing) == "Match 1 1 up"
+  wait(2s)
+  expect threat(playing) == "Avoid Banks left"
+  putt(playing, -30, 50)
+  wait(2s)
+  expect_left_bank_forgiven(playing)
+  expect_left_bank_forgiven(watching)
+  playing.reload()
+  expect_left_bank_forgiven(playing)
+
+  playing.click("Scorecard")
+  playing.click("Stroke log")
+  expect playing.texts(css("dialog tbody tr")).map(it => it.contains("Banks left"))
+    == [false, false, true, true]
+}
+
+fn expect_left_bank_forgiven(tab: BrowserTab) {
+  expect stamps_on(tab, 2) == ["Your hole", "Habit broken", "Miss redeemed"]
+  expect standing(tab) == "Match 1 2 up" and threat(tab) == ""
+  expect tab.count(css(".banks_left .struck")) == 2 and tab.texts(css(".banks_left b")) == ["0"]
+  expect tab.texts(css("#hole-3 .words"))[..2] == [
+    "I concede. You've broken the habit of banking left, and I've struck out its marks.",
+    "I can't find a habit in your last strokes. Yet.",
+  ]
 }
