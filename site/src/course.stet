@@ -2,7 +2,7 @@
 import icons { Icon }
 import page
 import ./game
-import ./plot { Plot }
+import ./plot { Board, Plot }
 
 const walk_milliseconds = 1000.0
 
@@ -32,7 +32,10 @@ pub view Course() {
     aria-label="The course"
     on.scroll={@is_looking_back = event.top > 300}
   >
-    for hole in game.holes.reversed() key hole.number row_height 800 { <Plot hole={hole}/> }
+    for hole in game.holes.reversed() key hole.number row_height 800 {
+      <Plot hole={hole}/>
+      if hole.number > 1 { <Board hole={hole.number - 1}/> }
+    }
   </div>
   if @is_looking_back and not walk_up.running {
     <button class="return" on.click={return_to_ball()}>
@@ -61,7 +64,8 @@ action walk_up() {
   await next_draw()
   if Window.matches_media("(prefers-reduced-motion: reduce)") { return }
 
-  distance = page.rect("#hole-{game.current.number}")?.height else return
+  plot = page.rect("#hole-{game.current.number}") else return
+  distance = plot.height + (page.rect("#board-{game.current.number - 1}")?.height else 0.0)
   Window.scroll("course", 0, distance.to_int_clamped())
   start = await Window.next_frame()
   var progress = 0.0

@@ -1,6 +1,6 @@
 import test_tabs { css, role, wait }
-import ./golfers { Style }
-import ./player { caption, line_up, play_first_hole, putt, resume, saved, start }
+import ./golfers { Style, played }
+import ./player { caption, line_up, play_first_hole, putt, resume, saved, standing, start }
 
 with test_tabs
 
@@ -85,4 +85,23 @@ test "the map walks up to a new hole" {
   expect -790.0 < tab.bounding_box(css("#hole-2")).y < -10.0
   wait(2s)
   expect tab.bounding_box(css("#hole-2")).y == 0.0
+}
+
+test "a match's result is called as its ninth hole ends, and its board stands before the tenth" {
+  set_time_limit(120s)
+  tab = resume(played(List.filled(71, (180, 3))))
+  expect standing(tab) == "Match 1 8 down"
+  putt(tab, 180, 3)
+  expect standing(tab) == "Match 1 9 down"
+  expect caption(tab)
+    == "Picked up. Greenskeeper's hole. The greenskeeper wins match 1 by 9 to 0. The greenskeeper is taking notes…"
+
+  wait(4s)
+  expect standing(tab) == "Match 2 All square"
+  expect tab.texts(css(".scoreboard dd")) == ["10 of ∞", "0 par 2", "+62"]
+  expect tab.texts(css(".board"))
+    == ["The greenskeeper wins match 1 by 9 to 0. Holes: 0 won, 9 lost and 0 halved"]
+  (tenth, board) = (tab.bounding_box(css("#hole-10")), tab.bounding_box(css(".board")))
+  expect tenth.y == 0.0 and tenth.height <= board.y
+  expect board.y + board.height <= tab.bounding_box(css("#hole-9")).y
 }

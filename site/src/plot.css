@@ -40,11 +40,20 @@
 .medal.under b { background: var(--gold) }
 .medal.new { animation: stamp 1.5s ease-in-out }
 
+/* This lines up with the holes, so that their footpath runs on under the board. */
+.interval { display: flex; justify-content: center; padding-left: 316px; background: var(--lawn) }
+.interval .links { padding: 24px 0; background: linear-gradient(to right, #cdb988 7%, #ebdcb2 0 93%, #cdb988 0) center / calc(100% * 50 / 480) no-repeat }
+.board { position: relative; left: 50%; width: min(340px, 100cqw - 36px); padding: 14px 18px; border-radius: 4px; background: var(--club); color: var(--cream); text-align: center; box-shadow: 0 0 0 6px #8a5a36, 6px 10px 0 6px var(--shadow); translate: -50% }
+.board h2 { margin: 0; font: 700 1.3rem/1.15 var(--font-heading) }
+.board.won h2 { color: var(--gold) }
+.board p { margin: 6px 0 0; color: var(--faded); font-size: 0.85rem }
+
 /* With no room beside the hole, its sign goes below, and peeps into view. */
 @container course (width < 700px) {
   .plot { flex-direction: column; gap: 0; align-items: center; background: linear-gradient(var(--lawn) 85%, var(--last-lawn)) }
   .links { width: min((100cqh - 48px) * 480 / 760, 100cqw) }
   .medal { font-size: 0.95rem }
+  .interval { padding-left: 0 }
 }
 
 @keyframes stamp {

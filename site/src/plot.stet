@@ -7,6 +7,7 @@ import ./garden { season_of }
 import ./green { Flag, Green }
 import ./hole { Hole }
 import ./layout { Layout, plot_height, plot_width }
+import ./matches
 import ./physics { roll }
 import ./replays
 import ./scenery { Scenery }
@@ -44,6 +45,22 @@ pub view Plot(hole: Hole) {
     </div>
     <Sign hole={hole}/>
   </section>
+}
+
+// A match's result stands on the path after its ninth hole, and is drawn with the tenth.
+pub view Board(hole: Int) {
+  live score = matches.through(game.holes, hole)
+
+  if words.match_result(@score) is some(result) {
+    <section class="interval {season_of(hole).name}" id="board-{hole}">
+      <div class="links">
+        <article class="board" class.won={@score.outcome() == some(:won)}>
+          <h2>{result}</h2>
+          <p>"Holes: {words.record(@score.won, @score.lost, @score.halved)}"</p>
+        </article>
+      </div>
+    </section>
+  }
 }
 
 view Player() {

@@ -62,6 +62,10 @@ pub fn standing(score: Match) -> Text {
   if lead == 0 { "All square" } else if lead > 0 { "{lead} up" } else { "{-lead} down" }
 }
 
+pub fn record(won: Int, lost: Int, halved: Int) -> Text {
+  "{won} won, {lost} lost and {halved} halved"
+}
+
 pub fn match_result(score: Match) -> Text? {
   Match { number, won, lost, .. } = score
   match try score.outcome() {
