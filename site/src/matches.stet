@@ -37,6 +37,13 @@ pub fn through(holes: [Hole], hole: Int) -> Match {
   score
 }
 
+// The matches whose nine holes are all finished, latest first.
+pub fn finished(holes: [Hole]) -> List<Match> {
+  List.filled_by(holes.size / holes_per_match, i => through(holes, (i + 1) * holes_per_match))
+    .filter(score => score.outcome() is not none)
+    .reversed()
+}
+
 // This is none until all nine holes have been played, however far ahead someone is.
 pub fn Match.outcome(self) -> Outcome? {
   claim match result {

@@ -2,9 +2,11 @@
 import fields
 import extra/data_table { column }
 import widgets/tabs
+import ./contest { Outcome, stamps_of }
 import ./game
 import ./habits { Habit }
 import ./hole { Hole }
+import ./matches { Match }
 import ./notes
 import ./stroke { Stroke }
 import ./words
@@ -29,33 +31,40 @@ pub view Records(on.visit: Int) {
   </tabs.Tabs>
   <tabs.Panel id="records">
     match @book {
-      :scorecard => <Scorecard on.visit={on.visit(value)}/>
+      :scorecard => {
+        <Scorecard on.visit={on.visit(value)}/>
+        <Matches/>
+      }
       :log => <StrokeLog/>
     }
   </tabs.Panel>
 }
 
-data HoleRow { hole: Int, name: Text, blocked: Text, par: Int, score: Int }
+data HoleRow { hole: Int, name: Text, blocked: Text, par: Int, score: Int, stamps: Text }
 HoleRow is fields.Fields
 
-fn hole_row(hole: Hole) -> HoleRow {
+// This is none until the hole is finished.
+fn hole_row(hole: Hole) -> HoleRow? {
+  stamps = try stamps_of(hole)
   HoleRow {
     hole: hole.number,
     name: notes.title(hole),
     blocked: hole.design.brief()?.block?.habit.label else "Nothing",
     par: hole.design.par(),
     score: hole.score(),
+    stamps: words.stamp_labels(stamps).join(", "),
   }
 }
 
 view Scorecard(on.visit: Int) {
-  live rows = game.holes.filter(hole => hole.is_finished()).map(hole_row)
+  live rows = game.holes.filter_map(hole_row)
   live columns = [
     column("hole", "Hole", width: 96),
-    column("name", "Name", width: 260),
-    column("blocked", "Habit blocked", width: 200),
+    column("name", "Name", width: 210),
+    column("blocked", "Habit blocked", width: 156),
     column("par", "Par", width: 88, numeric: true),
     column("score", "Score", width: 96, numeric: true),
+    column("stamps", "Stamps", width: 330),
   ]
   live table = data_table.table(@rows, row => "{row.hole}", @columns, is_paged: false)
 
@@ -78,6 +87,48 @@ view Scorecard(on.visit: Int) {
       "{@rows.sum(row => row.score).with_noun("stroke", "strokes")} over {@rows.size.with_noun("hole", "holes")}, against a par of {@rows.sum(row => row.par)}."
     </p>
   }
+}
+
+data MatchRow { number: Int, won: Int, lost: Int, halved: Int, redeemed: Int, winner: Text }
+MatchRow is fields.Fields
+
+table winner_of(outcome: Outcome) -> Str {
+  :won    => "You"
+  :lost   => "The greenskeeper"
+  :halved => "Halved"
+}
+
+fn match_row(score: Match) -> MatchRow? {
+  Match { number, won, lost, halved, redeemed } = score
+  MatchRow { number, won, lost, halved, redeemed, winner: winner_of(try score.outcome()) }
+}
+
+view Matches() {
+  live finished = matches.finished(game.holes)
+  live rows = @finished.filter_map(match_row)
+  live columns = [
+    column("number", "Match", width: 120),
+    column("won", "Holes won", width: 130, numeric: true),
+    column("lost", "Holes lost", width: 130, numeric: true),
+    column("halved", "Holes halved", width: 150, numeric: true),
+    column("redeemed", "Misses redeemed", width: 180, numeric: true),
+    column("winner", "Winner", width: 200),
+  ]
+  live table = data_table.table(@rows, row => "{row.number}", @columns, is_paged: false)
+
+  fn count(outcome: Outcome) -> Int { @finished.count(score => score.outcome() == some(outcome)) }
+
+  <section class="matches">
+    <h3>"Matches"</h3>
+    <p class="record">"Your record: {words.record(count(:won), count(:lost), count(:halved))}."</p>
+    if not @rows.is_empty() {
+      <data_table.Table table={@table} label="Matches" style.max-height="55dvh">
+        view cell(row, field) {
+          if field == "number" { "Match {row.number}" } else { "{@table.cell_text(row, field)}" }
+        }
+      </data_table.Table>
+    }
+  </section>
 }
 
 data StrokeRow { hole: Int, stroke: Int, aim: Int, power: Int, ended: Text, habits: Text }

@@ -4,7 +4,7 @@
 .tools button:hover { background: #ffffff14; color: var(--cream) }
 
 .paper { width: min(680px, 100vw - 20px); max-width: none; background: var(--cream); color: var(--ink) }
-.paper:has(:global(table)) { width: min(860px, 100vw - 20px) }
+.paper:has(:global(table)) { width: min(1040px, 100vw - 20px) }
 header { display: flex; align-items: center; justify-content: space-between }
 h2 { margin: 0; font: 700 1.5rem var(--font-heading) }
 
