@@ -31,3 +31,11 @@ test "muting is remembered" {
   tab.click("Unmute")
   expect tab.is_visible("Mute")
 }
+
+test "the help explains the contest" {
+  tab = start()
+  tab.click("Help")
+  for rule in ["caught", "broken the habit", "redeems", "forgives", "nine holes are a match"] {
+    expect tab.has_text(css("dialog"), rule)
+  }
+}
