@@ -14,11 +14,16 @@ import ./sound
 import ./tools { Tools }
 import ./words
 
-// No handler, action or task can start another round, or save one except by way of `cards.write`,
-// which won't undo any play.
+// No handler, action or task can start another round, or save one except by way of `cards.update`,
+// which reads the saved round for itself, under the lock, and won't undo any of its play.
 claim never uses Storage.set except [cards.write, cards.with_lock, pocket.put, sound.toggle]
+claim never uses cards.write except [cards.read_and_write]
+claim never uses cards.read_and_write except [cards.update]
 claim never uses Round.new
 claim never uses Round.from_holes except [cards.read]
+
+// An earlier version's save may be the only one, so nothing is ever written over it.
+claim before pocket.put(key, text) { key != pocket.old_key or text is none }
 
 live caption: Text = if game.is_rolling {
   ""

@@ -22,8 +22,27 @@ pub fn Found.as_round(self) -> Round? {
   if self is :round(round) { round } else { none }
 }
 
+// Reads the saved round, and saves the one that `choose` then gives, if any, unless that would undo
+// play. `known` is what this tab last read or wrote. `finish` is told what's on the cards
+// afterward, or none if any of that was refused.
+pub fn update(known: Round?, choose: fn(Found) -> Round?, finish: fn(Found?)) {
+  await with_lock(() => finish(await read_and_write(known, choose) catch _ { none })) catch _ {
+    finish(none)
+  }
+}
+
+fn read_and_write(known: Round?, choose: fn(Found) -> Round?) -> Found {
+  // A round is compared with what has just been read, and never with what a caller says is saved.
+  claim before write(_, compared) { last read returned compared } except [choose]
+
+  found = await read(known)
+  round = choose(found) else return found
+  await write(round, found)
+  :round(round)
+}
+
 // Keeps other tabs from writing between this one's read and its write.
-pub fn with_lock(work: fn()) {
+fn with_lock(work: fn()) {
   // A page that's served without https has no locks.
   if not navigator.supports("locks") { return await work() }
 
@@ -32,8 +51,8 @@ pub fn with_lock(work: fn()) {
   _ = await navigator.locks.request(folder, options, _ => await work()) catch _ { fail Refused {} }
 }
 
-// `known` is what this tab last read or wrote. Only its last card can have changed since.
-pub fn read(known: Round?) -> Found {
+// Only the last card of `known` can have changed since this tab saw it.
+fn read(known: Round?) -> Found {
   files = Map.of(await Storage.files(folder) else fail Refused {}, it => it)
   if files.size == 0 { return :nothing }
 
@@ -57,7 +76,7 @@ pub fn read(known: Round?) -> Found {
 }
 
 // Saves a round in place of what `read` has just found, unless that would undo any play.
-pub fn write(round: Round, found: Found) {
+fn write(round: Round, found: Found) {
   claim before write_card(written, _) {
     written == round and if found is :round(saved) { round.continues(saved) }
   }

@@ -39,7 +39,8 @@ pub fn through(holes: [Hole], hole: Int) -> Match {
 
 // The matches whose nine holes are all finished, latest first.
 pub fn finished(holes: [Hole]) -> List<Match> {
-  List.filled_by(holes.size / holes_per_match, i => through(holes, (i + 1) * holes_per_match))
+  List
+    .filled_by(holes.size / holes_per_match, i => through(holes, (i + 1) * holes_per_match))
     .filter(score => score.outcome() is not none)
     .reversed()
 }

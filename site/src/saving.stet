@@ -20,6 +20,7 @@ pub helper saved_round(on.outside_change) {
 
   // What was on the cards when this tab last read or wrote them.
   var found = Found.nothing
+  var has_read = false
   pub var is_refused = false
 
   live is_saved = @value == (@found.as_round() else first_visit)
@@ -51,39 +52,42 @@ pub helper saved_round(on.outside_change) {
   action sync() {
     queue if running
 
-    await cards.with_lock(() => await read_and_write() catch _ { note_refusal() }) catch _ {
-      note_refusal()
-    }
+    await cards.update(
+      @found.as_round(),
+      latest => choose(latest),
+      outcome => match outcome {
+        some(on_cards) => note_success(on_cards)
+        none => note_refusal()
+      },
+    )
+  }
+
+  // Takes in what has just been read, and gives the round to save, if there's one.
+  fn choose(latest: Found) -> Round? {
+    catch_up(latest)
+    (@found, @has_read) = (latest, true)
+    if @is_loading { @is_refused = false }
+
+    // A long round is carried over before it's shown, or the first stroke would be unsaved until
+    // all its cards were written.
+    if @value.holes.size <= cards.holes_per_card { finish_loading() }
+    if @is_saved { none } else { @value }
+  }
+
+  fn note_success(on_cards: Found) {
+    (@found, @is_refused) = (on_cards, false)
+    tidy_pocket()
+    finish_loading()
   }
 
   fn note_refusal() {
     @is_refused = true
 
     // A browser that has never saved a card may allow none, and its player can still play.
-    if not pocket.has_cards() { finish_loading() }
+    if @has_read or not pocket.has_cards() { finish_loading() }
   }
 
-  fn read_and_write() {
-    await read()
-    if @is_loading {
-      @is_refused = false
-
-      // A long round is carried over before it's shown, or the first stroke would be unsaved until
-      // all its cards were written. If that's refused, so is the write below.
-      if @value.holes.size > cards.holes_per_card {
-        await write() catch _ {}
-      }
-
-      finish_loading()
-    }
-
-    await write()
-    @is_refused = false
-  }
-
-  fn read() {
-    latest = await cards.read(known: @found.as_round())
-
+  fn catch_up(latest: Found) {
     // If two tabs have parted, the first to save wins. But one whose saves have been failing may
     // have finished holes since, so it keeps them, and `cards.write` goes on refusing it.
     if latest is :round(saved) and not @value.continues(saved) {
@@ -96,17 +100,9 @@ pub helper saved_round(on.outside_change) {
         if overtaken is some(shot) { _ = make(:putt(shot)) }
       }
     }
-
-    @found = latest
   }
 
-  fn write() {
-    if not @is_saved {
-      round = @value
-      await cards.write(round, @found)
-      @found = :round(round)
-    }
-
+  fn tidy_pocket() {
     :round(saved) = @found else return
     if @old_save.found is some(moved) and saved.continues(moved) { pocket.remove_old_save() }
     if @old_save.is_unreadable { pocket.put_old_save_aside() }
@@ -132,6 +128,6 @@ pub helper saved_round(on.outside_change) {
 
   fn replace_with(round: Round) {
     @value = round
-    if not @is_loading { on.outside_change() }
+    if not @is_loading { _ = on.outside_change() }
   }
 }
