@@ -39,10 +39,15 @@ pub fn through(holes: [Hole], hole: Int) -> Match {
 
 // The matches whose nine holes are all finished, latest first.
 pub fn finished(holes: [Hole]) -> List<Match> {
-  List
-    .filled_by(holes.size / holes_per_match, i => through(holes, (i + 1) * holes_per_match))
-    .filter(score => score.outcome() is not none)
-    .reversed()
+  claim every score in result {
+    1 <= score.number <= holes.size / 9
+      and tallies(score, holes[9 * (score.number - 1)..9 * score.number])
+      and score.outcome() is not none
+  }
+
+  scores =
+    List.filled_by(holes.size / holes_per_match, i => through(holes, (i + 1) * holes_per_match))
+  scores.filter(score => score.outcome() is not none).reversed()
 }
 
 // This is none until all nine holes have been played, however far ahead someone is.
