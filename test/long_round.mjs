@@ -20,4 +20,10 @@ await test("a round that has filled local storage goes on being saved", async br
   assert.deepEqual(shown, ["2202", "0", `−${2198 - 6 - 7 - 7}`])
   await tab.visit("/")
   assert.deepEqual(await scoreboard(tab), shown)
+
+  // Each birdie began in the water, so he has taken every hole, five of them in this match.
+  const textOf = selector => document.querySelector(selector).textContent
+  assert.equal(await tab.run(textOf, ".standing"), "Match 245 5 down")
+  await tab.run(() => document.querySelector(".tools button").click())
+  assert.equal(await tab.run(textOf, ".record"), "Your record: 0 won, 244 lost and 0 halved.")
 })
