@@ -3,7 +3,7 @@
 Miniature golf on a course that builds each new hole from your last one. After every hole, a
 greenskeeper studies your strokes. The next hole blocks your favorite habit, and is built so that
 one of your misses is a hole in one. The holes join into one long map, each with a sign that
-explains it.
+explains it. Every nine holes are a match between you and him.
 
 It's a web page of HTML and SVG, written in Stet, whose pages are experimental. It has only been
 tried in Chromium.
@@ -21,7 +21,7 @@ shows your favorite shot failing and a gold one shows your miss dropping. Hit th
 you have an ace.
 
 Scroll down the map for earlier holes. The notebook shows which habit is in the lead, and the
-scorecard has the log of every stroke.
+scorecard has your matches and the log of every stroke.
 
 ## The contest
 
@@ -78,6 +78,11 @@ None of this shows until the ball has stopped.
 - **Tabs share one round.** If two putt at once, the stroke that's saved second is played after the
   first. The tab that ends a hole walks on and shows the replays. If it's closed or hidden first,
   another walks on about ten seconds after the stroke.
+- **The match and the habit to avoid** are in a strip below the score, on every screen. A hole counts
+  toward the match once it's finished, even if you were caught earlier.
+- **A match's board** appears with the next match's first hole, on the path between the two.
+- **A forgiven stroke that's the chosen miss** is still described as it happened, as in "you came up
+  short". That isn't a mark against you.
 - **On a phone held sideways,** the caption is below the controls, and not on the map.
 - **A drag is how far the hand has moved,** even if the map scrolls under it. A key that's held down
   is one stroke.
@@ -107,6 +112,9 @@ Saving has these limits:
   either, the page shows a new round, or the earlier version's, which won't replace the saved one.
 - Earlier versions of the page don't find the new save. An old tab that's still open starts another
   round, which isn't carried over.
+- A tab that's been open since before the contest shares the save, but knows nothing of forgiveness.
+  The holes that it builds have none, and if it saves, the latest fifty signs at most lose their
+  concessions and their "since hole 2". Layouts, scores, stamps and matches aren't affected.
 - A damaged save that's put aside overwrites an earlier one. If there's no room to put it aside,
   it stays where it is, and the new round may not be saved until there is.
 
@@ -130,24 +138,35 @@ Saving has these limits:
   own, and the cup is measured from where the ball lay. The log is every stroke once, in order.
   (stroke, hole, round)
 - **The greenskeeper cites only what's in the log.** A new hole's miss is in the log. Its habit
-  shows in at least two of the last eight strokes, by the table above. No other habit shows in more,
-  a tie goes to the higher row, and the strokes that it cites are just those that show it. A
-  tailored hole only goes without a habit if there's none. (habits, greenskeeper, round)
+  has an unforgiven mark in at least two of the last eight strokes, by the table above. No other
+  habit has more, a tie goes to the higher row, and the strokes that it cites are just those marks.
+  A tailored hole only goes without a habit if there's none. (habits, greenskeeper, round)
+- **A broken habit is forgiven.** No new hole cites or traps a stroke for a habit that was broken on
+  that stroke's hole or a later one. Its count is out of just the strokes since that break, if any
+  of the last eight are older. It concedes a habit just when the hole before broke it. (contest,
+  greenskeeper, round)
+- **Stamps and matches follow the rules of the contest.** That covers the stroke that catches you,
+  a broken habit, a redeemed miss and whose hole it is. An ace is always yours, and a hole that's
+  his breaks and redeems nothing. A match counts just its own nine holes, has no result until all
+  are finished, and goes to whoever the rules say. (contest, matches)
 - **A miss gets one hole** in the whole round, and a hole is plain for want of a miss just when
   every miss has had one. At most three unused misses are from later holes than the chosen one.
   (round, greenskeeper)
-- **A sign's note matches its hole** in the habit and count that it gives, the hazard that it names,
-  the strokes that it cites, and where the favorite shot ends. (notes)
-- **Finished holes and their scores never change.** No move removes a hole, redesigns one, takes a
-  stroke back, or adds a stroke to a finished hole. A hole is finished when the ball drops or after
-  eight strokes, and scores its strokes, or nine if it's picked up. (round, hole)
+- **A sign's note matches its hole** in the habit that it concedes, the habit and count that it
+  gives, the hazard that it names, the strokes that it cites, and where the favorite shot ends.
+  (notes)
+- **Finished holes and their scores never change,** nor do their stamps or a finished match's
+  result. No move removes a hole, redesigns one, takes a stroke back, or adds a stroke to a finished
+  hole. A hole is finished when the ball drops or after eight strokes, and scores its strokes, or
+  nine if it's picked up. (round, hole)
 - **A save undoes no play.** A round is only written if it has every hole and stroke of the saved
-  round that it's compared with, and the same finished holes and scores. That's checked on every
-  save. A save that was found to be damaged isn't written over until it has been put aside. (cards,
-  round)
+  round that has just been read, and the same finished holes and scores. That's checked on every
+  save, and no caller can say what's saved in place of that read. A save that was found to be damaged
+  isn't written over until it has been put aside. (cards, round)
 - **The page has no other way to save or start a round.** Nothing on it writes to storage but
-  `cards.write`, pocket.stet and the mute button. While it runs, nothing calls `Round.new`, and only
-  `cards.read` calls `Round.from_holes`. (app)
+  `cards.update`, pocket.stet and the mute button, and pocket.stet never writes over an earlier
+  version's save. While the page runs, nothing calls `Round.new`, and only `cards.read` calls
+  `Round.from_holes`. (app)
 - **The round never ends.** No move crashes or hangs, short of running out of memory, and walking on
   always leaves a hole to play. (round)
 
@@ -158,9 +177,9 @@ Saving has these limits:
   it moves, which rail it touched first, which side a rail is on, and the sums for lengths and
   bearings are only tested. A rail that's within 30° of running across the map is on neither side,
   so a dogleg's elbow is never a bank and is never flooded.
-- **At the browser's storage.** It's only tested that a save is compared with the newest round,
-  that the files read back as the round that was written, and that putting them aside copies them
-  all. So is all of saving.stet, which loads, retries, follows other tabs and carries an old round
+- **At the browser's storage.** It's only tested that the lock keeps other tabs out between a read
+  and its write, that the files read back as the round that was written, and that putting them
+  aside copies them all. So is all of saving.stet, which loads, retries, follows other tabs and carries an old round
   over. Page tests compare what's saved with a round that's played beside it. The scripts in test/
   run a real Chromium, which they kill, take past hole 2,200, race three tabs in, and give storage
   that's slow, shut or gives out partway.
@@ -171,9 +190,12 @@ Saving has these limits:
   rail.
 - That building usually succeeds, since a greenskeeper who always failed would keep every claim. Six
   imaginary golfers each have to get at least nine tailored holes in ten.
-- That rounds saved by the first version are still read.
-- The rest of a sign's words, each hole's par, the sums on the scorecard, all that's drawn, the
-  controls, and that the page walks on after each hole.
+- That rounds saved by earlier versions are still read, and that until a habit is first broken, the
+  same strokes build the same course as they did then.
+- That the scorecard lists every finished match, latest first.
+- The rest of a sign's words, the words for stamps and results, each hole's par, the sums and the
+  record on the scorecard, all that's drawn, the controls, and that the page walks on after each
+  hole.
 
 The sounds aren't tested.
 
@@ -185,6 +207,7 @@ It's all in site/src, with each file's tests and styles beside it. test/ has the
 |-|-|
 | The ball | geometry, layout, physics, slingshot |
 | The round | stroke, habits, hole, round |
+| The contest | contest has each hole's stamps and what's forgiven, and matches adds them up |
 | Building a hole | greenskeeper chooses the brief. builder makes drafts with outlines, hazards and routing. design judges them, with remedies for the habit's hazard, and stock has the fixed holes |
 | Words | notes, words |
 | State | game, aiming, keys, replays, playback, sound |
