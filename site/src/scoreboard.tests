@@ -73,3 +73,15 @@ test "the match and the habit stay in view on a phone, clear of the hole" {
     putt(tab, -90, 20)
   }
 }
+
+test "picking up uncaught squares the match, and forgives nothing" {
+  tab = resume(on_flooded_hole())
+  for _ in 0..8 {
+    expect threat(tab) == "Avoid Banks left"
+    putt(tab, 180, 3)
+  }
+
+  expect standing(tab) == "Match 1 All square"
+  wait(2s)
+  expect tab.count(css("#hole-3 .sign")) == 1 and not tab.has_text(css("#hole-3 .sign"), "concede")
+}
