@@ -27,6 +27,11 @@ scorecard has your matches and the log of every stroke.
 
 - **Caught.** A hole that blocks a habit catches you at the first stroke that doesn't drop, and
   either shows that habit or ends in water. Other holes catch nobody.
+- **Sand.** You're playing from sand if the last stroke on this hole that didn't end in water ended
+  in the sand. Such a stroke shows neither "Hits too hard" nor "Leaves it short", so it isn't marked,
+  caught, cited or trapped for either. It still shows the other habits, catches you if it ends in
+  water, and is one of the last eight. It can be the chosen miss, but its sign doesn't say that you
+  overdid it or came up short.
 - **Habit broken.** Holing out uncaught on such a hole breaks its habit, whatever the score.
 - **Miss redeemed.** That's a hole in one within 5°, the short way round, and 10 points of power of
   the hole's named miss.
@@ -38,9 +43,13 @@ scorecard has your matches and the log of every stroke.
   habit. If he blocks it again while some of the last eight strokes are from the hole where you last
   broke it, or earlier, his sign counts only the later ones.
 - **Matches.** Each nine holes are a match, and all nine are played. Whoever took more wins. If it's
-  level, you win if you redeemed a miss in that match, and otherwise it's halved.
+  level, you win if you redeemed a miss in that match, and otherwise it's halved. On the next match's
+  first tee, the caption gives the result until you putt.
 - **An older save** gets its stamps, matches and forgiveness from its log. The holes that it already
   has keep their designs and their signs' words, even one that cites a mark that's now forgiven.
+- **A hole that was finished before the allowance for sand keeps its stamps,** even if a stroke from
+  sand caught you there, and so its match keeps its result. Everywhere else, an older save's strokes
+  from sand get the allowance: in the notebook and the log, on the hole in play, and on new signs.
 
 None of this shows until the ball has stopped.
 
@@ -53,8 +62,8 @@ None of this shows until the ball has stopped.
   | Habit | A stroke shows it if | The next hole has |
   |-|-|-|
   | Banks left, or right | the first rail that it touches is on that side of the map | water along those rails |
-  | Hits too hard | it misses, with at least 25 points more power than the distance needs | a lake at the far end |
-  | Leaves it short | it stops on the green or in sand, and both its power and its roll were at least 25 units short of the cup | sand across the green |
+  | Hits too hard | it isn't from sand, and misses with at least 25 points more power than the distance needs | a lake at the far end |
+  | Leaves it short | it isn't from sand, it stops on the green or in sand, and both its power and its roll were at least 25 units short of the cup | sand across the green |
   | Aims at the flag | it's within 4° of the cup, from at least 100 units away | a windmill in the way |
 
 - **The favorite shot** is one of the strokes that showed the habit. From the new tee, it ends in
