@@ -65,7 +65,8 @@ fn read(known: Round?) -> Found {
       card_of(round, index)
     } else {
       bytes = await Files.read_bytes(file) else fail Refused {}
-      json.decode<Card>(bytes) catch _ { return :unreadable }
+      decoded = json.decode<Card>(bytes) catch _ { return :unreadable }
+      Card { holes: decoded.holes.map(hole => hole.with_lies()) }
     }
 
     if not (1 <= card.holes.size <= holes_per_card) { return :unreadable }

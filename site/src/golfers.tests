@@ -75,3 +75,13 @@ pub fn holes_that_went(script: Str) -> List<Hole> {
 
   holes
 }
+
+// It's one up on the tee of hole 2, which blocks leaving it short. 20° left at 45% finds the sand.
+pub fn on_sandy_hole() -> Round { played([(10, 25), (25, 15), (-40, 30)]) }
+
+// Here hole 2 blocks hitting too hard, and its first stroke has found the sand.
+pub fn in_sand_by_the_lake() -> Round { played([(-30, 90), (140, 40), (-20, 30), (-20, 35)]) }
+
+// The page saved this before it made any allowance for sand. Hole 2's second stroke, from sand,
+// caught the player. Hole 3 was aced, and hole 4 is built for that stroke.
+pub const saved_sand: [u8] = embed "saved_sand.json"

@@ -37,8 +37,10 @@ spec fn cites_truly(block: Block, studied: [Stroke], pardons: Pardons) -> Bool {
     and is_leading(block.habit, studied, pardons)
 }
 
+fn is_among(spent: [Stroke], miss: Stroke) -> Bool { spent.any(it => it.is_same_as(miss)) }
+
 spec fn unspent_misses(log: [Stroke], spent: [Stroke]) -> [Stroke] {
-  log.filter(it => it.ending != :holed and not spent.has(it))
+  log.filter(it => it.ending != :holed and not is_among(spent, it))
 }
 
 spec fn newer_than(miss: Stroke, strokes: [Stroke]) -> Int {
@@ -49,9 +51,10 @@ spec fn newer_than(miss: Stroke, strokes: [Stroke]) -> Int {
 pub fn design_hole(number: Int, log: [Stroke], spent: [Stroke], pardons: Pardons) -> Design {
   claim is_honest(result.plan, log, pardons)
   claim result.plan != :opening
-  claim if result.plan is :tailored(brief) { not spent.has(brief.miss) }
+  claim if result.plan is :tailored(brief) { not is_among(spent, brief.miss) }
   claim if result.plan is :tailored(brief) { not rewards_habit(result.layout, brief) }
-  claim (result.plan == :plain(:no_miss)) == log.all(it => it.ending == :holed or spent.has(it))
+  claim (result.plan == :plain(:no_miss))
+    == log.all(it => it.ending == :holed or is_among(spent, it))
 
   // A miss is only passed over for an older hole's if it was tried, and four at most are tried.
   claim if result.plan is :tailored(brief) {
@@ -88,7 +91,7 @@ fn promising_misses(
   }
 
   log
-    .filter(stroke => stroke.is_miss() and not spent.has(stroke))
+    .filter(stroke => stroke.is_miss() and not is_among(spent, stroke))
     .sorted_by(
       stroke => (
         -1 - stroke.hole,  // Unlike a plain minus, this can't overflow.

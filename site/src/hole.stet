@@ -17,7 +17,16 @@ pub spec fn Hole.logs_truly(self, index: Int) -> Bool {
   stroke.hole == @number
     and stroke.number == index + 1
     and stroke.from == lay
+    and stroke.is_from_sand == @is_from_sand(index)
     and stroke.is_true_to(@design.layout)
+}
+
+// The rule in README.md: an earlier stroke ended in the sand, and all those since in water.
+pub spec fn Hole.is_from_sand(self, index: Int) -> Bool {
+  any earlier in 0..min(index, @strokes.size) {
+    @strokes[earlier].ending == :sand
+      and every later in earlier + 1..min(index, @strokes.size) { @strokes[later].ending == :water }
+  }
 }
 
 spec fn has_dropped(strokes: [Stroke]) -> Bool {
@@ -45,6 +54,25 @@ pub fn Hole.score(self) -> Int {
 pub fn Hole.over_par(self) -> Int { @score() - @design.par() }
 
 pub fn Hole.ball(self) -> Point { @strokes.last()?.rest else @design.layout.tee }
+
+pub fn Hole.is_in_sand_after(self, strokes: Int) -> Bool {
+  require 0 <= strokes <= @strokes.size
+  claim result == @is_from_sand(strokes)
+
+  @strokes[..strokes].last_where(it => it.ending != :water)?.ending == some(:sand)
+}
+
+// Earlier versions of the page didn't save which strokes were from sand, so that's worked out again
+// for each hole that's read.
+pub fn Hole.with_lies(self) -> Hole {
+  claim result == Hole { ..self, strokes: result.strokes } and result.strokes.size == @strokes.size
+  claim every i, stroke in @strokes {
+    result.strokes[i] == Stroke { ..stroke, is_from_sand: @is_from_sand(i) }
+  }
+
+  strokes = List.filled_by(@strokes.size, i => Stroke { ..@strokes[i], is_from_sand: @is_in_sand_after(i) })
+  Hole { ..self, strokes }
+}
 
 // Whether a stroke was hit from just where this hole has got to.
 pub fn Hole.is_waiting_for(self, stroke: Stroke) -> Bool {

@@ -115,7 +115,9 @@ pub Round is Json
 
 // Whether one of these holes was built for a miss.
 spec fn is_spent(miss: Stroke, holes: [Hole]) -> Bool {
-  any hole in holes { hole.design.plan is :tailored(brief) and brief.miss == miss }
+  any hole in holes {
+    hole.design.plan is :tailored(brief) and brief.miss.is_same_as(miss)
+  }
 }
 
 pub fn Round.new() -> Round {
@@ -140,6 +142,12 @@ pub fn Round.from_holes(take holes: List<Hole>) -> Round? {
 
 pub proof fn every_round_is_put_together_again(round: Round) {
   claim Round.from_holes(round.holes) is not none
+}
+
+pub fn Round.with_lies(self) -> Round {
+  claim result.holes == @holes.map(hole => hole.with_lies())
+
+  Round { holes: @holes.map(hole => hole.with_lies()) }
 }
 
 // Whether this is that same round, with any amount of later play.
@@ -261,7 +269,14 @@ pub fn Round.play(edit self, shot: Shot) -> Stroke? {
   edit hole = @holes[@holes.size - 1]
   if hole.is_finished() { return none }
 
-  stroke = Stroke.played(hole.design.layout, hole.number, hole.strokes.size + 1, hole.ball(), shot)
+  stroke = Stroke.played(
+    hole.design.layout,
+    hole.number,
+    hole.strokes.size + 1,
+    hole.ball(),
+    shot,
+    is_from_sand: hole.is_in_sand_after(hole.strokes.size),
+  )
   hole.strokes.push(stroke)
   stroke
 }

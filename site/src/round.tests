@@ -1,5 +1,5 @@
 import ./builder { has_straight_ace }
-import ./golfers { Style }
+import ./golfers { Style, in_sand_by_the_lake, on_sandy_hole, played, saved_sand }
 import ./physics { Aim, Power, most_steps }
 import ./samples { at }
 
@@ -14,14 +14,34 @@ test "each stroke is played from where the last one stopped" {
   expect round.current().score() == 2
 }
 
+test "a stroke is from sand if the last one that stayed dry ended there, but never on a tee" {
+  splashed = played([(10, 70), (10, 70), (10, 45), (150, 15)], from: in_sand_by_the_lake())
+  expect splashed.holes[1].strokes.map(it => (it.is_from_sand, it.ending))
+    == [(false, :sand), (true, :water), (true, :water), (true, :green), (false, :holed)]
+
+  stuck = played([(-25, 25)] + List.filled(8, (-25, 1)), from: on_sandy_hole())
+  expect stuck.holes[1].strokes[7].ending == :sand and not stuck.holes[2].strokes[0].is_from_sand
+}
+
+test "an older round's strokes from sand are found from its log, and still get just one hole" {
+  var round = json.decode<Round>(saved_sand).with_lies()
+  expect round.log().filter(it => it.is_from_sand).map(it => (it.hole, it.number)) == [(2, 2)]
+
+  miss = round.current().design.brief()?.miss else panic("the hole is plain")
+  expect (miss.hole, miss.number) == (2, 2)
+  _ = round.play(miss.shot)
+  round.walk_on()
+  expect round.current().design.brief()?.miss == round.holes[0].strokes[1]
+}
+
 test "a long round's log has every stroke once, in the order that they were played" {
   round = Style.wild.play(50)
-  var played = List<(Int, Int)>()
+  var places = List<(Int, Int)>()
   for hole in 1..=50 {
-    for number in 1..=round.holes[hole - 1].strokes.size { played.push((hole, number)) }
+    for number in 1..=round.holes[hole - 1].strokes.size { places.push((hole, number)) }
   }
 
-  expect played.size > 200 and round.log().map(it => (it.hole, it.number)) == played
+  expect places.size > 200 and round.log().map(it => (it.hole, it.number)) == places
 }
 
 test "nobody walks on from a hole that isn't finished" {
@@ -174,7 +194,10 @@ test "until a habit is broken, the same strokes build the same course as they al
   expect pardons_after(round.holes).size == 0
 
   var sum = 0
-  for byte in json.encode(round).bytes { sum = (sum * 31 + Int(byte)) % 1_000_000_007 }
+  for byte in json.encode(round).replace(`,"is_from_sand":true`, "").bytes {
+    sum = (sum * 31 + Int(byte)) % 1_000_000_007
+  }
+
   expect sum == checksum
 }
 

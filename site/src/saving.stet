@@ -12,10 +12,11 @@ const first_visit = Round()
 // been replaced by another tab's.
 pub helper saved_round(on.outside_change) {
   live old_save = storage.slot(pocket.old_key, first_visit, on.outside_change: follow_old_page())
+  live old_round = @old_save.found.map(round => round.with_lies())
   live other_tabs = storage.watch(cards.folder, on.outside_change: sync())
 
   // This isn't to be shown until `is_loading` is false.
-  pub var value = @old_save.value
+  pub var value = @old_round else first_visit
   pub var is_loading = true
 
   // What was on the cards when this tab last read or wrote them.
@@ -104,7 +105,7 @@ pub helper saved_round(on.outside_change) {
 
   fn tidy_pocket() {
     :round(saved) = @found else return
-    if @old_save.found is some(moved) and saved.continues(moved) { pocket.remove_old_save() }
+    if @old_round is some(moved) and saved.continues(moved) { pocket.remove_old_save() }
     if @old_save.is_unreadable { pocket.put_old_save_aside() }
     pocket.note_cards()
   }
@@ -120,7 +121,7 @@ pub helper saved_round(on.outside_change) {
 
   // A tab that's still on an earlier version of the page may play on before its round has moved.
   fn follow_old_page() {
-    if @old_save.found is some(round) and round.continues(@value) {
+    if @old_round is some(round) and round.continues(@value) {
       replace_with(round)
       sync()
     }

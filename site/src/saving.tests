@@ -1,6 +1,6 @@
 import json
 import test_tabs { BrowserTab, css, open_blank_tab, wait }
-import ./golfers { Style }
+import ./golfers { Style, saved_sand }
 import ./notes
 import ./physics { Shot }
 import ./player { caption, putt, resume, saved, start }
@@ -120,4 +120,10 @@ test "damaged cards are put aside at the first stroke, and the player is told" {
   putt(tab, 180, 3)
   tab.reload()
   expect caption(tab) == "Stroke 2." and tab.stored_file("round.unread/0")?.text() == "torn"
+}
+
+test "an older round with a stroke from sand carries over, and its old save is then removed" {
+  round = json.decode<Round>(saved_sand)
+  tab = resume(round)
+  expect saved(tab) == round.with_lies() and tab.stored(:local, "round") is none
 }
