@@ -1,4 +1,4 @@
-// The contest on one hole. It's all worked out from the hole's strokes, so none of it is saved.
+// The contest on one hole. It's all worked out from the hole, so no stamp is saved.
 import ./habits { Habit, Pardons, is_sighting }
 import ./hole { Hole }
 import ./physics { Shot }
@@ -15,10 +15,21 @@ pub data Stamps { outcome: Outcome, caught_on: Int?, broken: Habit?, is_redeemed
 
 // The rules in README.md, with its own numbers.
 spec fn is_catch(hole: Hole, stroke: Stroke) -> Bool {
+  is_older = hole.is_finished() and not hole.has_allowance
+  judged = Stroke { ..stroke, is_from_sand: stroke.is_from_sand and not is_older }
   hole.design.plan is :tailored(brief)
     and brief.block is some(block)
     and stroke.ending != :holed
-    and (is_sighting(block.habit, stroke) or stroke.ending == :water)
+    and (is_sighting(block.habit, judged) or stroke.ending == :water)
+}
+
+// Whether the player is caught for the power of a stroke from sand that stayed dry.
+pub spec fn is_caught_for_sand(hole: Hole) -> Bool {
+  hole.design.blocked_habit() is some(:hits_hard | :falls_short)
+    and caught_on(hole) is some(number)
+    and hole.strokes.get(number - 1) is some(stroke)
+    and stroke.is_from_sand
+    and stroke.ending != :water
 }
 
 spec fn was_caught(hole: Hole) -> Bool {
@@ -62,9 +73,16 @@ pub fn caught_on(hole: Hole) -> Int? {
 
   habit = try hole.design.blocked_habit()
   index = try hole.strokes.find_where(
-    stroke => stroke.is_miss() and (habit.shows_in(stroke) or stroke.ending == :water)
+    stroke => stroke.is_miss()
+      and (habit.shows_in(as_judged(hole, stroke)) or stroke.ending == :water)
   )
   index + 1
+}
+
+// A hole that was finished before there was an allowance for sand is still judged without one.
+fn as_judged(hole: Hole, stroke: Stroke) -> Stroke {
+  if hole.has_allowance or not hole.is_finished() { return stroke }
+  Stroke { ..stroke, is_from_sand: false }
 }
 
 pub fn broken_habit(hole: Hole) -> Habit? {

@@ -1,4 +1,5 @@
 // Imaginary golfers, for tests that need a whole round.
+import json
 import random { Rng }
 import ./hole { Hole }
 import ./physics { Aim, Power, Shot }
@@ -7,8 +8,9 @@ import ./stroke { Stroke }
 
 pub type Style = steady | lefty | righty | slugger | timid | wild
 
-// Each goes for the cup with an unsteady hand, and has their own bias from far away.
-pub fn Style.shot(self, hole: Hole, edit rng: Rng) -> Shot {
+// Each goes for the cup with an unsteady hand, and has their own bias from far away. `pull` is
+// added to a timid one's aim, who otherwise has a second habit of aiming at the flag.
+pub fn Style.shot(self, hole: Hole, edit rng: Rng, pull: F64 = 0.0) -> Shot {
   to_cup = hole.design.layout.cup.vector() - hole.ball().vector()
   (aim, power) = (to_cup.bearing(), to_cup.length() / 10.0 + 6.0)
   (turn, strength) = match self {
@@ -17,7 +19,7 @@ pub fn Style.shot(self, hole: Hole, edit rng: Rng) -> Shot {
     :lefty => (-35.0, 1.3)
     :righty => (35.0, 1.3)
     :slugger => (0.0, 1.8)
-    :timid => (0.0, 0.5)
+    :timid => (pull, 0.5)
     :wild => (rng.normal() * 90.0, rng.float() * 2.0)
   }
 
@@ -28,10 +30,10 @@ pub fn Style.shot(self, hole: Hole, edit rng: Rng) -> Shot {
 }
 
 // The round as it stands on the tee that follows so many holes.
-pub fn Style.play(self, holes: Int, seed: Int = 1) -> Round {
+pub fn Style.play(self, holes: Int, seed: Int = 1, pull: F64 = 0.0) -> Round {
   var round = Round(), rng = random.new(seed)
   for _ in 0..holes {
-    while not round.current().is_finished() { _ = round.play(@shot(round.current(), edit rng)) }
+    while not round.current().is_finished() { _ = round.play(@shot(round.current(), edit rng, pull: pull)) }
     round.walk_on()
   }
 
@@ -85,3 +87,13 @@ pub fn in_sand_by_the_lake() -> Round { played([(-30, 90), (140, 40), (-20, 30),
 // The page saved this before it made any allowance for sand. Hole 2's second stroke, from sand,
 // caught the player. Hole 3 was aced, and hole 4 is built for that stroke.
 pub const saved_sand: [u8] = embed "saved_sand.json"
+
+// The round as an earlier version writes it, which is without the fields that it doesn't know.
+pub fn in_older_form(round: Round) -> Text {
+  var text = json.encode(round)
+  for field in [`"is_from_sand":true`, `"has_allowance":true`, `"has_allowance":false`] {
+    text = text.replace(",{field}", "")
+  }
+
+  text
+}

@@ -35,8 +35,9 @@ pub spec fn is_sighting(habit: Habit, stroke: Stroke) -> Bool {
   match habit {
     :banks_left => stroke.bank is some(:left)
     :banks_right => stroke.bank is some(:right)
-    :hits_hard => stroke.ending != :holed and spare >= 250
-    :falls_short => stroke.ending is not :holed | :water
+    :hits_hard => not stroke.is_from_sand and stroke.ending != :holed and spare >= 250
+    :falls_short => not stroke.is_from_sand
+      and stroke.ending is not :holed | :water
       and spare <= -25
       and stroke.cup_distance - stroke.rolled >= 25
     :goes_straight => stroke.cup_distance >= 100 and (turn <= 4 or turn >= 356)
@@ -68,9 +69,10 @@ pub spec fn is_leading(habit: Habit, strokes: [Stroke], pardons: Pardons) -> Boo
   }
 }
 
-// Nobody is accused of a fault in a putt that dropped, or of opposite faults in one stroke.
+// Nobody is accused of a fault in a putt that dropped, of the power that they used in sand, or of
+// opposite faults in one stroke.
 pub proof fn accusations_are_fair(stroke: Stroke) {
-  claim if stroke.ending == :holed {
+  claim if stroke.ending == :holed or stroke.is_from_sand {
     not is_sighting(:hits_hard, stroke) and not is_sighting(:falls_short, stroke)
   }
 
@@ -80,6 +82,8 @@ pub proof fn accusations_are_fair(stroke: Stroke) {
 
 pub fn Habit.shows_in(self, stroke: Stroke) -> Bool {
   claim result == is_sighting(self, stroke)
+
+  if stroke.is_from_sand and self is :hits_hard | :falls_short { return false }
 
   reach = stroke.shot.power * reach_per_power
   match self {

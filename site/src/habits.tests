@@ -29,6 +29,18 @@ test "short is a ball that was never going to get there" {
   expect habits_of(Stroke { ..stroke_in_box(10, 20), ending: :water }) == []
 }
 
+test "a stroke from sand is never too hard or short, and still shows the other habits" {
+  (stroke, shown) = each<(Stroke, List<Habit>)>(
+    (stroke_in_box(10, 65), []),
+    (stroke_in_box(10, 20), []),
+    (stroke_in_box(-90, 100), [:banks_left]),
+    (stroke_in_box(90, 100), [:banks_right]),
+    (stroke_in_box(0, 20), [:goes_straight]),
+  )
+  expect habits_of(stroke).size == shown.size + 1
+  expect habits_of(Stroke { ..stroke, is_from_sand: true }) == shown
+}
+
 test "aiming at the flag is within four degrees, and leaves out tap-ins" {
   expect habits_of(stroke_in_box(-4, 45)) == [:goes_straight]
   expect habits_of(stroke_in_box(5, 45)) == []

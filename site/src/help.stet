@@ -18,6 +18,9 @@ pub view Help() {
     "When a hole blocks a habit, the scoreboard names the habit to avoid. You're caught at the first stroke that doesn't drop, and either shows that habit or ends in water. Hole out uncaught, and you've broken the habit, whatever your score."
   </p>
   <p>
+    "He makes an allowance for sand. A stroke from sand never counts as hitting too hard or leaving it short, so hit it as hard as you like. It can still show the other habits, and water still catches you."
+  </p>
+  <p>
     "A hole is the greenskeeper's if you're caught or pick up. Otherwise it's yours at par or better, and halved above par. A hole in one within 5° and 10 points of power of the hole's named miss redeems that miss. It's all stamped on the hole's sign, and on the scorecard."
   </p>
   <p>

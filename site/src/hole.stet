@@ -7,7 +7,14 @@ import ./stroke { Stroke }
 // After this many strokes, the ball is picked up for one more.
 pub const most_strokes = 8
 
-pub data Hole is Json { number: Int, design: Design, strokes: List<Stroke> = [] }
+// `has_allowance` is set as a hole that was played from sand is finished. One that was finished
+// before there was an allowance for sand doesn't have it, and so keeps the stamps that it got.
+pub data Hole is Json {
+  number: Int,
+  design: Design,
+  strokes: List<Stroke> = [],
+  has_allowance: Bool = false,
+}
 
 // Whether a stroke is numbered by its place, was played from where the one before it left the ball,
 // and says what really happened on this hole.
@@ -70,8 +77,13 @@ pub fn Hole.with_lies(self) -> Hole {
     result.strokes[i] == Stroke { ..stroke, is_from_sand: @is_from_sand(i) }
   }
 
-  strokes = List.filled_by(@strokes.size, i => Stroke { ..@strokes[i], is_from_sand: @is_in_sand_after(i) })
+  strokes =
+    List.filled_by(@strokes.size, i => Stroke { ..@strokes[i], is_from_sand: @is_in_sand_after(i) })
   Hole { ..self, strokes }
+}
+
+pub fn Hole.grant_allowance(edit self) {
+  @has_allowance = @is_finished() and @strokes.any(it => it.is_from_sand)
 }
 
 // Whether a stroke was hit from just where this hole has got to.

@@ -47,6 +47,11 @@ test "a miss is described by what went wrong with it" {
     == ["found the water", "found the sand", "came up short", "overdid it", "missed the cup"]
 }
 
+test "a miss from sand is never said to be overdone or short" {
+  expect mishap(Stroke { ..stroke_in_box(10, each(20, 90)), is_from_sand: true })
+    == "missed the cup"
+}
+
 test "even a plain hole's sign opens by conceding" {
   hole = Hole { number: 3, design: Design.plain(3, :no_miss).conceding(:hits_hard) }
   expect paragraphs(hole).map(it => it.text) == [

@@ -1,6 +1,6 @@
 // The round: every hole so far, of which only the last can still be played.
 import json { Json }
-import ./contest { broken_habit, pardons_after, stamps_of, was_broken }
+import ./contest { broken_habit, is_caught_for_sand, pardons_after, stamps_of, was_broken }
 import ./design { Design, rewards_habit }
 import ./greenskeeper { design_hole, is_honest }
 import ./habits { Habit }
@@ -67,6 +67,23 @@ pub type Round { pub readonly holes: List<Hole> }
           }
         }
       }
+    }
+  }
+  // The power of a stroke from sand is never cited or trapped.
+  claim every method {
+    every i in (old @holes).size..@holes.size {
+      if @holes[i].design.plan is :tailored(brief) and brief.block is some(block) {
+        if block.habit is :hits_hard | :falls_short {
+          not block.favorite.is_from_sand
+            and every stroke in block.evidence { not stroke.is_from_sand }
+        }
+      }
+    }
+  }
+  // Nor does it catch anyone, whether or not the hole then ends.
+  claim every method {
+    every i, before in old @holes {
+      if not before.is_finished() { not is_caught_for_sand(@holes[i]) }
     }
   }
   // A new hole concedes a habit just when the one before broke it.
@@ -278,6 +295,7 @@ pub fn Round.play(edit self, shot: Shot) -> Stroke? {
     is_from_sand: hole.is_in_sand_after(hole.strokes.size),
   )
   hole.strokes.push(stroke)
+  hole.grant_allowance()
   stroke
 }
 

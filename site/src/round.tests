@@ -1,7 +1,8 @@
 import ./builder { has_straight_ace }
-import ./golfers { Style, in_sand_by_the_lake, on_sandy_hole, played, saved_sand }
+import ./golfers { Style, in_older_form, in_sand_by_the_lake, on_sandy_hole, played, saved_sand }
 import ./physics { Aim, Power, most_steps }
 import ./samples { at }
+import ./words
 
 fn tap() -> Shot { Shot { aim: 0, power: 2 } }
 
@@ -101,7 +102,7 @@ test "each golfer's own habit is the one that's blocked most" {
     (Style.lefty, Habit.banks_left),
     (Style.righty, Habit.banks_right),
   )
-  blocked = style.play(20).holes.filter_map(hole => hole.design.brief()?.block?.habit)
+  blocked = style.play(20, pull: 10.0).holes.filter_map(hole => hole.design.brief()?.block?.habit)
   expect Habit.all.max_by(it => blocked.count(other => other == it)) == habit
 }
 
@@ -180,25 +181,41 @@ test "most holes have no belt, and no straight line to the cup" {
   expect holes.count(hole => has_straight_ace(hole.design.layout)) < 4 * 8
 }
 
-// Each checksum is of the round that the page built before it forgave anything.
-test "until a habit is broken, the same strokes build the same course as they always did" {
+fn checksum_of(text: Str) -> Int {
+  var sum = 0
+  for byte in text.bytes { sum = (sum * 31 + Int(byte)) % 1_000_000_007 }
+  sum
+}
+
+// Each checksum is of the round that the page built before it forgave anything, or for timid,
+// before it allowed for sand.
+test "until a habit is broken or a stroke from sand is excused, the same strokes build the same course" {
   (style, holes, seed, checksum) = each(
     (Style.steady, 12, 19, 96588901),
     (Style.lefty, 12, 1, 125566990),
     (Style.righty, 12, 1, 64274444),
     (Style.slugger, 12, 1, 494288169),
-    (Style.timid, 12, 2, 576325180),
+    (Style.timid, 6, 20, 69237013),
     (Style.wild, 6, 16, 452833037),
   )
   round = style.play(holes, seed: seed)
   expect pardons_after(round.holes).size == 0
+  expect checksum_of(in_older_form(round)) == checksum
+}
 
-  var sum = 0
-  for byte in json.encode(round).replace(`,"is_from_sand":true`, "").bytes {
-    sum = (sum * 31 + Int(byte)) % 1_000_000_007
-  }
-
-  expect sum == checksum
+test "with no stroke from sand, a round that breaks habits has the course and stamps that it had" {
+  (style, holes, seed, checksum) = each(
+    (Style.steady, 12, 13, 414235278),
+    (Style.lefty, 12, 14, 688616124),
+    (Style.righty, 12, 13, 629917478),
+    (Style.slugger, 12, 18, 259333731),
+    (Style.timid, 6, 15, 161912934),
+    (Style.wild, 12, 11, 830334177),
+  )
+  round = style.play(holes, seed: seed)
+  stamps = round.holes.filter_map(stamps_of).flat_map(words.stamp_labels)
+  expect stamps.has("Habit broken")
+    and checksum_of(in_older_form(round) + stamps.join(",")) == checksum
 }
 
 const saved_round: [u8] = embed "saved_round.json"

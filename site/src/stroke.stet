@@ -35,7 +35,14 @@ pub spec fn Stroke.is_true_to(self, layout: Layout) -> Bool {
 }
 
 // Plays a shot, and writes down what happened.
-pub fn Stroke.played(layout: Layout, hole: Int, number: Int, from: Point, shot: Shot, is_from_sand: Bool = false) -> Stroke {
+pub fn Stroke.played(
+  layout: Layout,
+  hole: Int,
+  number: Int,
+  from: Point,
+  shot: Shot,
+  is_from_sand: Bool = false,
+) -> Stroke {
   claim result.hole == hole and result.number == number
   claim result.from == from and result.shot == shot and result.is_from_sand == is_from_sand
   claim result.is_true_to(layout)
@@ -59,5 +66,8 @@ pub fn Stroke.played(layout: Layout, hole: Int, number: Int, from: Point, shot: 
 
 pub fn Stroke.is_miss(self) -> Bool { @ending != :holed }
 
-// This goes by a stroke's place in the log, since an older sign's copy of it may lack `is_from_sand`.
-pub fn Stroke.is_same_as(self, other: Stroke) -> Bool { @hole == other.hole and @number == other.number }
+// This goes by a stroke's place in the log, since an older sign's copy of it may lack
+// `is_from_sand`.
+pub fn Stroke.is_same_as(self, other: Stroke) -> Bool {
+  @hole == other.hole and @number == other.number
+}

@@ -39,3 +39,12 @@ test "the help explains the contest" {
     expect tab.has_text(css("dialog"), rule)
   }
 }
+
+test "the help mentions the allowance for sand" {
+  tab = start()
+  tab.click("Help")
+  expect tab.has_text(
+    css("dialog"),
+    "from sand never counts as hitting too hard or leaving it short",
+  )
+}
