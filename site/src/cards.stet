@@ -13,6 +13,14 @@ pub const holes_per_card = 50
 data Card { holes: List<Hole> }
 Card is Json { is_saved = true }
 
+// A tab that's open on an earlier version drops `has_allowance` from each card that it writes,
+// which would change stamps. So those holes' numbers are also kept in a file that it doesn't know
+// of.
+const allowances_key = "round.allowances"
+
+data Allowances { holes: List<Int> = [] }
+Allowances is Json { is_saved = true }
+
 pub type Found = nothing | unreadable | round(Round)
 
 // The cards couldn't be read or written. A later try may work.
@@ -56,6 +64,7 @@ fn read(known: Round?) -> Found {
   files = Map.of(await Storage.files(folder) else fail Refused {}, it => it)
   if files.size == 0 { return :nothing }
 
+  allowances = await read_allowances()
   var holes = List<Hole>()
   for index in 0..files.size {
     if holes.size != index * holes_per_card { return :unreadable }
@@ -66,7 +75,7 @@ fn read(known: Round?) -> Found {
     } else {
       bytes = await Files.read_bytes(file) else fail Refused {}
       decoded = json.decode<Card>(bytes) catch _ { return :unreadable }
-      Card { holes: decoded.holes.map(hole => hole.with_lies()) }
+      Card { holes: decoded.holes.map(hole => restored(hole, allowances)) }
     }
 
     if not (1 <= card.holes.size <= holes_per_card) { return :unreadable }
@@ -74,6 +83,25 @@ fn read(known: Round?) -> Found {
   }
 
   :round(Round.from_holes(holes) else return :unreadable)
+}
+
+// The cards say the same, so a round can do without this file if it's damaged.
+fn read_allowances() -> Allowances {
+  match await Storage.get_file(allowances_key) {
+    :found(file) => {
+      bytes = await Files.read_bytes(file) else fail Refused {}
+      json.decode<Allowances>(bytes) catch _ { Allowances {} }
+    }
+    :missing => Allowances {}
+    :failed(_) => fail Refused {}
+  }
+}
+
+// Puts back what an earlier version leaves out of a hole.
+fn restored(saved: Hole, allowances: Allowances) -> Hole {
+  var hole = saved.with_lies()
+  if allowances.holes.has(hole.number) { hole.grant_allowance() }
+  hole
 }
 
 // Saves a round in place of what `read` has just found, unless that would undo any play.
@@ -98,12 +126,16 @@ fn write(round: Round, found: Found) {
   }
 
   // In this order, a save that's cut short leaves the round as it was at some earlier moment.
+  allowances = allowances_of(round)
+  if allowances != (found.as_round().map(allowances_of) else Allowances {}) {
+    await store_json(allowances_key, json.encode(allowances))
+  }
+
   for index in first..=last_card(round) { await write_card(round, index) }
 }
 
 fn write_card(round: Round, index: Int) {
-  text = json.encode(card_of(round, index))
-  await store(key_of(index), Files.from_bytes("card.json", "application/json", text))
+  await store_json(key_of(index), json.encode(card_of(round, index)))
 }
 
 // The first card is removed first, so that what's left can't be taken for a round.
@@ -113,11 +145,19 @@ fn put_aside() {
   for (key, _) in files { await store(key, none) }
 }
 
+fn store_json(key: Str, text: Str) {
+  await store(key, Files.from_bytes("card.json", "application/json", text))
+}
+
 fn store(key: Str, file: File?) {
   if not await Storage.set_file(key, file) { fail Refused {} }
 }
 
 fn key_of(index: Int) -> Text { "{folder}{index}" }
+
+fn allowances_of(round: Round) -> Allowances {
+  Allowances { holes: round.holes.filter(hole => hole.has_allowance).map(hole => hole.number) }
+}
 
 fn last_card(round: Round) -> Int { (round.holes.size - 1) / holes_per_card }
 

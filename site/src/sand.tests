@@ -3,7 +3,7 @@ import json
 import test_tabs { BrowserTab, css, wait }
 import ./golfers { in_older_form, in_sand_by_the_lake, on_sandy_hole, played, saved_sand }
 import ./physics { Shot }
-import ./player { putt, resume, stamps_on, standing, start, threat }
+import ./player { caption, putt, resume, saved, stamps_on, standing, start, threat }
 import ./round { Round }
 
 with test_tabs
@@ -148,4 +148,25 @@ test "the next hole of an older round doesn't cite the strokes from sand that it
   wait(2s)
   expect stamps_on(tab, 2) == ["Greenskeeper's hole", "Caught on stroke 2"]
   expect note_on(tab, 3)[0].starts_with("You left it short on 2 of your last 6 strokes,")
+}
+
+test "a tab that's open on an earlier version changes no stamp when it saves" {
+  tab = resume(played([(-20, 45), (0, 10)], from: on_sandy_hole()))
+  putt(tab, -5, 10)
+  wait(2s)
+  round = played([(180, 1)], from: saved(tab) else panic("nothing is saved"))
+  tab.store_file("round/0", in_older_form(round))
+  for _ in 0..2 {
+    expect caption(tab) == "Stroke 2."
+    expect_par_won(tab)
+    tab.reload()
+  }
+}
+
+test "a damaged list of allowances costs neither the round nor a stamp" {
+  tab = resume(played([(-20, 45), (0, 10), (-5, 10)], from: on_sandy_hole()))
+  expect tab.stored_file("round.allowances")?.text() == `{"holes":[2]}`
+  tab.store_file("round.allowances", "torn")
+  tab.reload()
+  expect_par_won(tab)
 }
