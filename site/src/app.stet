@@ -5,6 +5,7 @@ import ./course { Course }
 import ./game
 import ./green { Textures }
 import ./keys
+import ./matches
 import ./notebook { Notebook }
 import ./pocket
 import ./replays
@@ -30,7 +31,8 @@ live caption: Text = if game.is_rolling {
 } else if game.is_save_unreadable {
   "Your saved round couldn't be read, so this is a new one."
 } else {
-  replays.commentary else words.situation(game.current, game.current_match)
+  replays.commentary
+    else words.situation(game.current, game.current_match, just_ended: matches.just_ended(game.holes))
 }
 
 view Page() {

@@ -1,6 +1,7 @@
-import test_tabs { css, role, wait }
-import ./golfers { Style, played }
+import test_tabs { becomes_true, css, role, wait }
+import ./golfers { Style, holes_that_went, played }
 import ./player { caption, line_up, play_first_hole, putt, resume, saved, standing, start }
+import ./round { Round }
 
 with test_tabs
 
@@ -104,4 +105,41 @@ test "a match's result is called as its ninth hole ends, and its board stands be
   (tenth, board) = (tab.bounding_box(css("#hole-10")), tab.bounding_box(css(".board")))
   expect tenth.y == 0.0 and tenth.height <= board.y
   expect board.y + board.height <= tab.bounding_box(css("#hole-9")).y
+}
+
+test "the next match's first tee gives the result, after a reload too, until the first putt" {
+  set_time_limit(120s)
+  tab = resume(played(List.filled(71, (180, 3))))
+  expect caption(tab) == "Last stroke."
+  putt(tab, 180, 3)
+  wait(10s)
+  for _ in 0..2 {
+    expect caption(tab) == "The greenskeeper wins match 1 by 9 to 0. No tricks on this one."
+    tab.reload()
+  }
+
+  putt(tab, 180, 3)
+  expect caption(tab) == "Stroke 2."
+}
+
+test "only a match's first tee gives a result, which is that of the match before" {
+  (script, told) = each(
+    ("wwww wwww .", ""),
+    ("wwww llll h  .", "Match 1 is halved, 4 to 4. "),
+    ("wwww llll h  w.", ""),
+    ("wwww llll h  wwww wlll h  .", "You win match 2 by 5 to 3. "),
+  )
+  tab = resume(Round.from_holes(holes_that_went(script)) else panic("they're in order"))
+  expect caption(tab) == "{told}Hit that miss again for a hole in one."
+}
+
+test "a replay takes the caption from a match's result, and gives it back" {
+  tab = resume(Round.from_holes(holes_that_went("wwww wwww l  .")) else panic("they're in order"))
+  tab.click(css("#hole-10 .miss button"))
+  wait(100ms)
+  expect caption(tab) == "Your miss from hole 1, stroke 1…"
+  expect becomes_true(
+    10s,
+    () => caption(tab) == "You win match 1 by 8 to 1. Hit that miss again for a hole in one.",
+  )
 }

@@ -37,6 +37,17 @@ pub fn through(holes: [Hole], hole: Int) -> Match {
   score
 }
 
+// The match that has just ended, if the last of these holes is the next one's first.
+pub fn just_ended(holes: [Hole]) -> Match? {
+  claim (result is not none) == (holes.size > 9 and holes.size % 9 == 1)
+  claim if result is some(score) {
+    9 * score.number == holes.size - 1 and tallies(score, holes[holes.size - 10..holes.size - 1])
+  }
+
+  before = holes.size - 1
+  if before > 0 and before % holes_per_match == 0 { through(holes, before) } else { none }
+}
+
 // The matches whose nine holes are all finished, latest first.
 pub fn finished(holes: [Hole]) -> List<Match> {
   claim every score in result {

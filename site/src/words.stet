@@ -76,14 +76,20 @@ pub fn match_result(score: Match) -> Text? {
   }
 }
 
-// What to tell a player whose ball is still. `score` is the hole's match.
-pub fn situation(hole: Hole, score: Match) -> Text {
+// What to tell a player whose ball is still. `score` is the hole's match, and on its first hole,
+// `just_ended` is the one before.
+pub fn situation(hole: Hole, score: Match, just_ended: Match? = none) -> Text {
   if stamps_of(hole) is some(stamps) {
     decision = match_result(score).map(it => " {it}") else ""
     return "{verdict(hole)}. {whose_hole(stamps.outcome)}.{decision} The greenskeeper is taking notes…"
   }
 
-  last = hole.strokes.last() else return on_the_tee(hole.design.plan)
+  last = hole.strokes.last() else {
+    usual = on_the_tee(hole.design.plan)
+    if just_ended is some(ended) and match_result(ended) is some(told) { return "{told} {usual}" }
+    return usual
+  }
+
   next = if last.number + 1 == most_strokes { "Last stroke." } else { "Stroke {last.number + 1}." }
   match last.ending {
     :water => "Splash. The ball goes back to where it was. {next}"
