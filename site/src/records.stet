@@ -58,12 +58,14 @@ fn hole_row(hole: Hole) -> HoleRow? {
 
 view Scorecard(on.visit: Int) {
   live rows = game.holes.filter_map(hole_row)
+
+  // A window of 1024 pixels leaves 924 for these, once the dialog and the table have scrollbars.
   live columns = [
     column("hole", "Hole", width: 96),
-    column("name", "Name", width: 210),
-    column("blocked", "Habit blocked", width: 156),
-    column("par", "Par", width: 88, numeric: true),
-    column("score", "Score", width: 96, numeric: true),
+    column("name", "Name", width: 200),
+    column("blocked", "Habit blocked", width: 136),
+    column("par", "Par", width: 68, numeric: true),
+    column("score", "Score", width: 84, numeric: true),
     column("stamps", "Stamps", width: 330),
   ]
   live table = data_table.table(@rows, row => "{row.hole}", @columns, is_paged: false)

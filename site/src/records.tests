@@ -80,3 +80,17 @@ test "a match isn't on the scorecard until its last ball has stopped" {
   expect tab.texts(css(".matches tbody tr")) == ["Match 1 0 9 0 0 The greenskeeper"]
   expect tab.texts(css(".record")) == ["Your record: 0 won, 1 lost and 0 halved."]
 }
+
+test "the scorecard shows its longest stamps in full, and doesn't scroll sideways" {
+  holes = holes_that_went("lrwh wwww l  rwww llll h  .")
+  tab = resume(Round.from_holes(holes) else panic("they're in order"))
+  tab.click("Scorecard")
+  for (width, height) in [(1024, 768), (1366, 768), (1920, 1080)] {
+    tab.resize(width, height)
+    expect tab.texts(css("dialog td:last-child"))[..2]
+      == ["Greenskeeper's hole, Caught on stroke 1", "Your hole, Habit broken, Miss redeemed"]
+    for part in ["dialog", "dialog .data-table", "dialog th", "dialog td"] {
+      expect not tab.overflows_horizontally(css(part))
+    }
+  }
+}
