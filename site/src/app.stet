@@ -31,8 +31,11 @@ live caption: Text = if game.is_rolling {
 } else if game.is_save_unreadable {
   "Your saved round couldn't be read, so this is a new one."
 } else {
-  replays.commentary
-    else words.situation(game.current, game.current_match, just_ended: matches.just_ended(game.holes))
+  replays.commentary else words.situation(
+    game.current,
+    game.current_match,
+    just_ended: matches.just_ended(game.holes),
+  )
 }
 
 view Page() {

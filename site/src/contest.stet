@@ -138,6 +138,11 @@ pub fn stamps_of(hole: Hole) -> Stamps? {
   Stamps { outcome, caught_on: caught, broken: broken_habit(hole), is_redeemed }
 }
 
+// Finding an older hole's strokes from sand changes none of its stamps.
+pub proof fn older_stamps_are_kept(hole: Hole) {
+  claim if not hole.has_allowance { stamps_of(hole.with_lies()) == stamps_of(hole) }
+}
+
 fn is_near(shot: Shot, miss: Shot) -> Bool {
   turn = (shot.aim - miss.aim).abs()
   min(turn, 360 - turn) <= redeeming_degrees and (shot.power - miss.power).abs() <= redeeming_power

@@ -33,7 +33,10 @@ pub fn Style.shot(self, hole: Hole, edit rng: Rng, pull: F64 = 0.0) -> Shot {
 pub fn Style.play(self, holes: Int, seed: Int = 1, pull: F64 = 0.0) -> Round {
   var round = Round(), rng = random.new(seed)
   for _ in 0..holes {
-    while not round.current().is_finished() { _ = round.play(@shot(round.current(), edit rng, pull: pull)) }
+    while not round.current().is_finished() {
+      _ = round.play(@shot(round.current(), edit rng, pull: pull))
+    }
+
     round.walk_on()
   }
 

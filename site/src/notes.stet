@@ -190,6 +190,10 @@ fn about_miss(miss: Stroke) -> Paragraph {
 }
 
 fn mishap(miss: Stroke) -> Str {
+  claim if miss.is_from_sand {
+    result is "found the water" | "found the sand" | "missed the cup"
+  }
+
   if miss.ending == :water { return "found the water" }
   if miss.ending == :sand { return "found the sand" }
   if Habit.falls_short.shows_in(miss) { return "came up short" }
