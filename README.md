@@ -124,6 +124,10 @@ Saving has these limits:
 - A tab that's been open since before the contest shares the save, but knows nothing of forgiveness.
   The holes that it builds have none, and if it saves, the latest fifty signs at most lose their
   concessions and their "since hole 2". Layouts, scores, stamps and matches aren't affected.
+- Likewise, a tab that's been open since before the allowance for sand knows nothing of it. It shows
+  every hole without one, and the holes that it finishes or builds have none. If it saves, any of
+  the latest fifty signs may say that a miss from sand was overdone or short. It changes no stamp or
+  match in the save, since the holes that had the allowance are also listed in `round.allowances`.
 - A damaged save that's put aside overwrites an earlier one. If there's no room to put it aside,
   it stays where it is, and the new round may not be saved until there is.
 
@@ -144,8 +148,8 @@ Saving has these limits:
   only tested. (design, round)
 - **The log says what happened.** Each stroke is numbered by its place, and is played from the tee or
   from where the last one left the ball. Its ending, bank, roll and resting place are the physics'
-  own, and the cup is measured from where the ball lay. The log is every stroke once, in order.
-  (stroke, hole, round)
+  own, and the cup is measured from where the ball lay. It's from sand just when the rule above says
+  so. The log is every stroke once, in order. (stroke, hole, round)
 - **The greenskeeper cites only what's in the log.** A new hole's miss is in the log. Its habit
   has an unforgiven mark in at least two of the last eight strokes, by the table above. No other
   habit has more, a tie goes to the higher row, and the strokes that it cites are just those marks.
@@ -154,6 +158,11 @@ Saving has these limits:
   that stroke's hole or a later one. Its count is out of just the strokes since that break, if any
   of the last eight are older. It concedes a habit just when the hole before broke it. (contest,
   greenskeeper, round)
+- **The power of a stroke from sand isn't held against you.** It shows neither "Hits too hard" nor
+  "Leaves it short". No new hole cites or traps it for either, and on a hole that's played now, it
+  catches you for neither. The words for a miss from sand don't say that it was overdone or short.
+  Working out an older hole's strokes from sand changes none of its stamps. That this is done for
+  every save that's read is only tested. (habits, round, notes, hole, contest)
 - **Stamps and matches follow the rules of the contest.** That covers the stroke that catches you,
   a broken habit, a redeemed miss and whose hole it is. An ace is always yours, and a hole that's
   his breaks and redeems nothing. A match counts just its own nine holes, has no result until all
@@ -188,10 +197,10 @@ Saving has these limits:
   so a dogleg's elbow is never a bank and is never flooded.
 - **At the browser's storage.** It's only tested that the lock keeps other tabs out between a read
   and its write, that the files read back as the round that was written, and that putting them
-  aside copies them all. So is all of saving.stet, which loads, retries, follows other tabs and carries an old round
-  over. Page tests compare what's saved with a round that's played beside it. The scripts in test/
-  run a real Chromium, which they kill, take past hole 2,200, race three tabs in, and give storage
-  that's slow, shut or gives out partway.
+  aside copies them all. So is `round.allowances`, and all of saving.stet, which loads, retries,
+  follows other tabs and carries an old round over. Page tests compare what's saved with a round
+  that's played beside it. The scripts in test/ run a real Chromium, which they kill, take past hole
+  2,200, race three tabs in, and give storage that's slow, shut or gives out partway.
 
 **Only tested:**
 
@@ -199,9 +208,11 @@ Saving has these limits:
   rail.
 - That building usually succeeds, since a greenskeeper who always failed would keep every claim. Six
   imaginary golfers each have to get at least nine tailored holes in ten.
-- That rounds saved by earlier versions are still read, and that until a habit is first broken, the
-  same strokes build the same course as they did then.
-- That the scorecard lists every finished match, latest first.
+- That rounds saved by earlier versions are still read, and that until a habit is first broken or a
+  stroke from sand is excused, the same strokes build the same course as they did then.
+- That a round with no stroke from sand has the course and stamps that it had before the allowance.
+- That the scorecard lists every finished match, latest first, and fits a window that's 1024 pixels
+  wide or more.
 - The rest of a sign's words, the words for stamps and results, each hole's par, the sums and the
   record on the scorecard, all that's drawn, the controls, and that the page walks on after each
   hole.
@@ -210,7 +221,8 @@ The sounds aren't tested.
 
 ## The code
 
-It's all in site/src, with each file's tests and styles beside it. test/ has the scripts.
+It's all in site/src, with each file's tests and styles beside it. sand.tests has the page's tests of
+the allowance for sand, and test/ has the scripts.
 
 | Part | Files |
 |-|-|

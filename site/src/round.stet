@@ -133,7 +133,9 @@ pub Round is Json
 // Whether one of these holes was built for a miss.
 spec fn is_spent(miss: Stroke, holes: [Hole]) -> Bool {
   any hole in holes {
-    hole.design.plan is :tailored(brief) and brief.miss.is_same_as(miss)
+    hole.design.plan is :tailored(brief)
+      and brief.miss.hole == miss.hole
+      and brief.miss.number == miss.number
   }
 }
 
