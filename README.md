@@ -133,19 +133,19 @@ Saving has these limits:
 
 ## The rules, and how they're kept
 
-**Proved,** in the files that are named:
+**Proved,** in the files that are named. A *tailored* hole is one that's built for a miss, which is
+any but the first and the plain ones. A *move* is a putt, or walking on to the next hole.
 
 - **The miss drops, and the habit is blocked.** On every tailored hole, the chosen miss is a stroke
   that didn't drop, and playing it from the tee scores a hole in one. If the hole blocks a habit, the
   favorite shot ends in water or sand, and the habit's own hazard is there: water along every rail
   on that side, a lake across the far end, sand right across between the tee and the cup, or a
-  windmill on the straight line. These hold because they're checked on every draft, and a plain hole
-  is used if none passes. They're checked again whenever a saved round is read. (design, remedies,
-  round)
-- **A new hole doesn't reward the habit that it blocks.** Neither the chosen miss nor the obvious
-  shot at the flag is a hole in one that shows that habit. This is checked on every draft too, but
-  not when a saved round is read, so an older hole may break it. Which shot is the obvious one is
-  only tested. (design, round)
+  windmill on the straight line. These hold because they're checked on every draft of a hole, and a
+  plain hole is used if none passes. They're checked again whenever a saved round is read. (design,
+  remedies, round)
+- **The two likeliest aces don't reward the blocked habit.** On a new hole, neither the chosen miss
+  nor the obvious shot at the flag is a hole in one that shows that habit. Another shot may be. This
+  is checked on every draft too. Which shot is the obvious one is only tested. (design, round)
 - **The log says what happened.** Each stroke is numbered by its place, and is played from the tee or
   from where the last one left the ball. Its ending, bank, roll and resting place are the physics'
   own, and the cup is measured from where the ball lay. It's from sand just when the rule above says
@@ -153,38 +153,34 @@ Saving has these limits:
 - **The greenskeeper cites only what's in the log.** A new hole's miss is in the log. Its habit
   has an unforgiven mark in at least two of the last eight strokes, by the table above. No other
   habit has more, a tie goes to the higher row, and the strokes that it cites are just those marks.
-  A tailored hole only goes without a habit if there's none. (habits, greenskeeper, round)
-- **A broken habit is forgiven.** No new hole cites or traps a stroke for a habit that was broken on
-  that stroke's hole or a later one. Its count is out of just the strokes since that break, if any
-  of the last eight are older. It concedes a habit just when the hole before broke it. (contest,
-  greenskeeper, round)
+  If there's such a habit, a tailored hole always blocks it. (habits, greenskeeper, round)
+- **A broken habit is forgiven.** Once you break a habit, no new hole cites or traps a stroke for it
+  from that hole or an earlier one, and its count leaves those strokes out. The next hole concedes
+  the habit, and no other does. (contest, greenskeeper, round)
 - **The power of a stroke from sand isn't held against you.** It shows neither "Hits too hard" nor
   "Leaves it short". No new hole cites or traps it for either, and on a hole that's played now, it
-  catches you for neither. The words for a miss from sand don't say that it was overdone or short.
-  Working out an older hole's strokes from sand changes none of its stamps. That this is done for
-  every save that's read is only tested. (habits, round, notes, hole, contest)
+  catches you for neither. The phrase that's picked for a miss from sand never blames its power, but
+  it's only tested that the sign uses that phrase. Working out which of an older hole's strokes were
+  from sand changes none of its stamps. (habits, round, notes, hole, contest)
 - **Stamps and matches follow the rules of the contest.** That covers the stroke that catches you,
   a broken habit, a redeemed miss and whose hole it is. An ace is always yours, and a hole that's
   his breaks and redeems nothing. A match counts just its own nine holes, has no result until all
   are finished, and goes to whoever the rules say. (contest, matches)
-- **A miss gets one hole** in the whole round, and a hole is plain for want of a miss just when
-  every miss has had one. At most three unused misses are from later holes than the chosen one.
-  (round, greenskeeper)
+- **A miss gets one hole** in the whole round. A hole is plain for want of a miss when every miss has
+  had one, and only then. He passes over at most three unused misses to pick one from an earlier
+  hole. (round, greenskeeper)
 - **A sign's note matches its hole** in the habit that it concedes, the habit and count that it
-  gives, the hazard that it names, the strokes that it cites, and where the favorite shot ends.
-  (notes)
-- **Finished holes and their scores never change,** nor do their stamps or a finished match's
-  result. No move removes a hole, redesigns one, takes a stroke back, or adds a stroke to a finished
-  hole. A hole is finished when the ball drops or after eight strokes, and scores its strokes, or
-  nine if it's picked up. (round, hole)
-- **A save undoes no play.** A round is only written if it has every hole and stroke of the saved
-  round that has just been read, and the same finished holes and scores. That's checked on every
-  save, and no caller can say what's saved in place of that read. A save that was found to be damaged
-  isn't written over until it has been put aside. (cards, round)
-- **The page has no other way to save or start a round.** Nothing on it writes to storage but
-  `cards.update`, pocket.stet and the mute button, and pocket.stet never writes over an earlier
-  version's save. While the page runs, nothing calls `Round.new`, and only `cards.read` calls
-  `Round.from_holes`. (app)
+  gives, the hazard that it names, which strokes are the favorite and the miss, and where the
+  favorite shot ends. (notes)
+- **No move changes a finished hole or its score,** or its stamps, or a finished match's result. Nor
+  does one remove a hole, redesign one or take a stroke back. A hole is finished when the ball drops
+  or after eight strokes, and scores its strokes, or nine if it's picked up. (round, hole)
+- **A save undoes no play.** Every save first reads the saved round, and is refused unless it keeps
+  all of that round's holes, strokes and finished scores. A save that was found to be damaged isn't
+  written over until it has been put aside. (cards, round)
+- **The page has no other way to save a round,** so no button can skip that check. All else that it
+  writes is the mute setting and a few notes in local storage, and those never overwrite an earlier
+  version's save. (app)
 - **The round never ends.** No move crashes or hangs, short of running out of memory, and walking on
   always leaves a hole to play. (round)
 
@@ -195,12 +191,17 @@ Saving has these limits:
   it moves, which rail it touched first, which side a rail is on, and the sums for lengths and
   bearings are only tested. A rail that's within 30° of running across the map is on neither side,
   so a dogleg's elbow is never a bank and is never flooded.
+- **At a round that's loaded.** The rules about the log, new holes and finished holes are proved of
+  the moves that this version makes. Loading a round, following another tab and carrying an old
+  round over are only tested, as is giving an older save its allowance for sand. So an older hole may
+  break a newer rule, and a tab can lose a finished hole that it hadn't yet saved. See Limits.
 - **At the browser's storage.** It's only tested that the lock keeps other tabs out between a read
-  and its write, that the files read back as the round that was written, and that putting them
-  aside copies them all. So is `round.allowances`, and all of saving.stet, which loads, retries,
-  follows other tabs and carries an old round over. Page tests compare what's saved with a round
-  that's played beside it. The scripts in test/ run a real Chromium, which they kill, take past hole
-  2,200, race three tabs in, and give storage that's slow, shut or gives out partway.
+  and its write, that the files and `round.allowances` read back as what was written, and that
+  putting them aside copies them all. A tab doesn't read again the earlier files that it already
+  has, of fifty holes each. The check before a save trusts its memory of those, so damage to one
+  goes unnoticed until the next load. Page tests compare what's saved with a round that's played
+  beside it. The scripts in test/ run a real Chromium, which they kill, take past hole 2,200, race
+  three tabs in, and give storage that's slow, shut or gives out partway.
 
 **Only tested:**
 
