@@ -73,3 +73,68 @@ Each of these was seen, and comes from a gap that README.md names.
    at 40% seven times, and then 22° left at 12%. On hole 2's windmill, 11° right at 35% shows that
    habit, drops, and is stamped "Habit broken". The test golfers' windmill holes had such an ace on 32
    of 87, where README.md says about one in four.
+
+## 2027-01-09, a second review, at da83c6d
+
+Two more bugs, both when a file of the save is damaged on the disk itself. None was found in the
+rules of play. The code hasn't changed since the review above, so its bugs and questions still stand.
+
+**Tried,** on the released site in Chromium 156:
+
+- The browser's own files for the save, cut short, emptied or removed on disk, with the page open and
+  closed. A copied profile, a killed storage process, a private window, blocked site data, plain
+  http, and clearing the site's data during play all did no harm beyond what README.md says.
+- A round of 330 holes, at three sizes of window. Every row of the scorecard and the matches can be
+  reached, and the log's 1,406 shots are those in the save. Sorting, turning the phone and going to
+  both ends of the map worked.
+- Keys inside the dialogs, replays that interrupt each other or a putt, when sounds start, muting
+  from another tab, large type, dark mode, forced colors, and swipes, taps and pinches.
+
+In a test outside the page, none of 401,306 lies on those holes left the ball trapped on a belt or at
+the water's edge. No other browser was tried, nor a real phone, and the damage was made by hand.
+
+### Bugs
+
+Both begin with a new round of 10° right at 25%, 25° right at 15%, 40° left at 30%, 20° left at 45%,
+straight up at 10%, 5° left at 10%, and straight back at 3%. That's hole 3, "2 up". A few seconds
+later, the profile's `Default/IndexedDB/*.indexeddb.blob` folder has two files. The round is the one
+of 4,131 bytes, and `round.allowances` is the one of 13.
+
+**1. A file that's damaged on disk shuts the player out for good, even if the round is whole.**
+
+- *Input.* Quit the browser. Cut one byte from the small file, or empty it, or remove it. Open the
+  page. Then try the same with the large file.
+- *Right answer.* With the small file damaged, it's hole 3 and "2 up", since the round's own file has
+  all that the small one says. With the large one damaged, README.md says that the save is put aside
+  and there's a new round. It has the page keep trying "if the browser won't let it be read", but
+  here the browser lets the site in, and no later try can work.
+- *What it did.* In all six cases it showed no round and took no stroke, after two minutes, a reload
+  or a restart of the browser. It said either "Your saved round can't be reached just now. Trying
+  again…" or "Looking for your round…". A player's only way out is to clear the site's data, and the
+  round with it. One byte cut from `round.allowances` shut out the round of 330 holes too. Deleting
+  that one record by hand brought each round back.
+
+**2. Saving can stop with no warning, and finished holes are then lost.**
+
+- *Input.* With the page still open, empty the small file. Hit straight back at 3% fifteen times,
+  and wait two minutes.
+- *Right answer.* The strokes are saved, or the page says that they aren't. README.md says that a
+  stroke "outlasts a crash two seconds later", and that if a save is refused, "the page says so".
+- *What it did.* It played on to hole 5 at +13 and never warned, in both of two tries. None of the
+  fifteen strokes was saved. A reload met bug 1, and with `round.allowances` deleted, the round was
+  back on hole 3 at even par, with both finished holes to play again. Emptying the large file gave no
+  warning either. With just one byte cut from the small file, it did warn.
+
+### For the owner to decide
+
+1. **Should scrolling or pinching on a phone be able to play a stroke?** At 390 × 750, hit 30° left
+   at 50%, 90° left at 20%, and 45° right at 20%. Hole 2's sign is then below the screen. A swipe up
+   to read it, begun on the lawn 33 pixels outside the rails, hit straight back at 94%. Only a strip
+   of 35 pixels on each side, and the top of the sign, scroll the map. A pinch on the green, in place
+   of that swipe, hit the ball into the water, "Caught on stroke 1". README.md says to drag "on the
+   green", and no stroke can be taken back.
+2. **Should a tap that slips count as a putt?** At 667 × 375, on hole 2 of the round that the bugs
+   begin with, a tap on the green that slid 5 pixels was a stroke at 1%, and "Caught on stroke 1".
+3. **May a second window give a stroke's result away?** While the ball was still rolling in one, the
+   other said "Par. Your hole." and "1 up". README.md says that none of this shows until the ball has
+   stopped.
