@@ -72,6 +72,12 @@ class Browser {
     return tab
   }
 
+  async quit() {
+    this.send("Browser.close")
+    await once(this.process, "exit")
+    this.process = null
+  }
+
   // Ends all of its processes at once, with no chance to save anything.
   async kill() {
     if (!this.process) return
