@@ -1,15 +1,31 @@
 #!/usr/bin/env node
 // Within ten seconds of a stroke, either it's saved or the page says that it isn't.
 import assert from "node:assert/strict"
-import { setTimeout as sleep } from "node:timers/promises"
-import { test } from "./support/chromium.mjs"
+import { test, within } from "./support/chromium.mjs"
 import { damages, playToHole3 } from "./support/disk.mjs"
-import { isWarned, putt } from "./support/player.mjs"
+import { faults } from "./support/faults.mjs"
+import { isWarned, putt, scoreboard } from "./support/player.mjs"
 
 await test("a card that's emptied during play brings the warning", async browser => {
   const { tab, card } = await playToHole3(browser)
   damages.emptied(card)
   await putt(tab)
-  await sleep(10_000)
-  assert(await isWarned(tab))
+  assert(await within(10, () => isWarned(tab)))
 })
+
+for (const [name, fault] of Object.entries(faults)) {
+  await test(`while ${name}, the page warns, and then it saves`, async browser => {
+    const tab = await browser.open()
+    await putt(tab)
+    await tab.until(() => localStorage.has_cards)
+    await tab.run(fault)
+    await putt(tab)
+    assert(await within(10, () => isWarned(tab)), "there was no warning")
+
+    await putt(tab)
+    await tab.run(() => window.mend())
+    assert(await within(15, async () => !(await isWarned(tab))), "the warning stayed")
+    await browser.kill()
+    assert.deepEqual(await scoreboard(await browser.open()), ["1", "3", "Even"])
+  })
+}

@@ -31,6 +31,15 @@ export async function test(title, steps) {
   }
 }
 
+// Whether a condition becomes true in so many seconds.
+export async function within(seconds, condition) {
+  for (const end = Date.now() + 1000 * seconds; !(await condition()); await sleep(20)) {
+    if (Date.now() > end) return false
+  }
+
+  return true
+}
+
 class Browser {
   profile = mkdtempSync(join(tmpdir(), "round-"))
   replies = []
@@ -107,8 +116,8 @@ class Tab {
   }
 
   async until(condition, ...args) {
-    for (const end = Date.now() + 60_000; !(await this.run(condition, ...args)); await sleep(20)) {
-      if (Date.now() > end) throw new Error(`this never became true: ${condition}`)
+    if (!(await within(60, () => this.run(condition, ...args)))) {
+      throw new Error(`this never became true: ${condition}`)
     }
   }
 }
