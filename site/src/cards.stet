@@ -21,6 +21,8 @@ const allowances_key = "round.allowances"
 data Allowances { holes: List<Int> = [] }
 Allowances is Json { is_saved = true }
 
+const patience = 5s
+
 pub type Found = nothing | unreadable | round(Round)
 
 // The cards couldn't be read or written. A later try may work.
@@ -73,7 +75,7 @@ fn read(known: Round?) -> Found {
     card = if known is some(round) and index < min(last_card(round), files.size - 1) {
       card_of(round, index)
     } else {
-      bytes = await Files.read_bytes(file) else fail Refused {}
+      bytes = await contents(file, patience) else fail Refused {}
       decoded = json.decode<Card>(bytes) catch _ { return :unreadable }
       Card { holes: decoded.holes.map(hole => restored(hole, allowances)) }
     }
@@ -89,12 +91,23 @@ fn read(known: Round?) -> Found {
 fn read_allowances() -> Allowances {
   match await Storage.get_file(allowances_key) {
     :found(file) => {
-      bytes = await Files.read_bytes(file) else fail Refused {}
+      bytes = await contents(file, patience) else fail Refused {}
       json.decode<Allowances>(bytes) catch _ { Allowances {} }
     }
     :missing => Allowances {}
     :failed(_) => fail Refused {}
   }
+}
+
+// Chromium never answers a read of a file that has been emptied on disk.
+fn contents(file: File, limit: Duration) -> List<u8>? {
+  await race(
+    () => await Files.read_bytes(file),
+    () => {
+      await sleep(limit)
+      none
+    },
+  )
 }
 
 // Puts back what an earlier version leaves out of a hole.

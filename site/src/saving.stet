@@ -50,6 +50,14 @@ pub helper saved_round(on.outside_change) {
     sync()
   }
 
+  // A save may never end, so the warning doesn't wait to hear that it has failed.
+  task notice_delay {
+    run while not @is_loading and not @is_saved
+
+    await sleep(5s)
+    @is_refused = true
+  }
+
   action sync() {
     queue if running
 
@@ -76,7 +84,10 @@ pub helper saved_round(on.outside_change) {
   }
 
   fn note_success(on_cards: Found) {
-    (@found, @is_refused) = (on_cards, false)
+    @found = on_cards
+
+    // A move that was made meanwhile is still to be saved.
+    if @is_saved { @is_refused = false }
     tidy_pocket()
     finish_loading()
   }
