@@ -1,4 +1,4 @@
-import test_tabs { css, role }
+import test_tabs { BrowserTab, css, role, wait }
 import ./player { ball, putt, start }
 
 with test_tabs
@@ -47,4 +47,36 @@ test "the help mentions the allowance for sand" {
     css("dialog"),
     "from sand never counts as hitting too hard or leaving it short",
   )
+}
+
+const may_leave = "Nobody here knows how. Your round is saved, though, so you could slip away."
+
+const must_stay =
+  "Nobody here knows how. Your latest play isn't saved, though, so don't slip away yet."
+
+// Asks five times, and waits for the replies to go.
+fn fifth_reply(tab: BrowserTab) -> Text {
+  for _ in 0..5 { tab.click("Ask to stop") }
+  reply = [may_leave, must_stay].filter(it => tab.is_visible(it)).join("")
+  wait(6s)
+  reply
+}
+
+test "asking to stop doesn't say that a refused round is saved, until it is" {
+  set_time_limit(120s)
+  tab = start()
+  tab.set_storage_full(true)
+  for _ in 0..9 {
+    putt(tab, 180, 3)
+    wait(2s)
+  }
+
+  tab.click("Dismiss")
+  expect fifth_reply(tab) == must_stay
+
+  tab.set_storage_full(false)
+  wait(5s)
+  expect fifth_reply(tab) == may_leave
+  tab.reload()
+  expect tab.texts(css(".scoreboard dd")) == ["2 of ∞", "1 par 2", "+6"]
 }
