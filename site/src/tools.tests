@@ -1,5 +1,6 @@
 import test_tabs { BrowserTab, css, role, wait }
-import ./player { ball, putt, start }
+import ./golfers { played }
+import ./player { ball, putt, resume, saved, start }
 
 with test_tabs
 
@@ -79,4 +80,20 @@ test "asking to stop doesn't say that a refused round is saved, until it is" {
   expect fifth_reply(tab) == may_leave
   tab.reload()
   expect tab.texts(css(".scoreboard dd")) == ["2 of ∞", "1 par 2", "+6"]
+}
+
+// After seven strokes, the next ends the hole, so that walking on may be all that's refused.
+test "the page says that you can leave just when every stroke is on the device" {
+  set_time_limit(120s)
+  (earlier, accepted, refused) = each((0, 0, 0), (0, 0, 1), (2, 1, 1), (7, 1, 0), (7, 0, 1))
+  tab = resume(played(List.filled(earlier, (180, 3))))
+  for _ in 0..accepted { putt(tab, 180, 3) }
+  tab.set_storage_full(true)
+  for _ in 0..refused { putt(tab, 180, 3) }
+  for is_full in [true, false] {
+    tab.set_storage_full(is_full)
+    wait(3s)
+    is_all_saved = (saved(tab)?.log().size else 0) == earlier + accepted + refused
+    expect fifth_reply(tab) == (if is_all_saved { may_leave } else { must_stay })
+  }
 }
