@@ -41,6 +41,8 @@ pub live can_putt = not @is_rolling and not @current.is_finished()
 
 pub fn layout_of(hole: Int) -> Layout? { @holes.get(hole - 1)?.design.layout }
 
+pub fn is_every_stroke_saved() -> Bool { @saved.has_every_stroke() }
+
 pub action putt(shot: Shot) {
   skip if running
 

@@ -41,6 +41,8 @@ pub helper saved_round(on.outside_change) {
     played
   }
 
+  pub fn has_every_stroke() -> Bool { @value.log() == (@found.as_round() else first_visit).log() }
+
   task load { sync() }
 
   task try_again {

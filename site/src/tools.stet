@@ -3,6 +3,7 @@ import icons { Icon }
 import widgets/dialog
 import widgets/toasts
 import ./course
+import ./game
 import ./help { Help }
 import ./notebook { Notebook }
 import ./records { Records }
@@ -10,20 +11,21 @@ import ./sound
 
 type Panel = records | notebook | help
 
-const refusals: List<Text> = [
-  "The desk says that stopping is a matter for the committee.",
-  "The committee is out on the course. They teed off in 1974.",
-  "There's a form for that. It's kept just past the last hole.",
-  "The greenskeeper has already ordered the turf for the next one.",
-  "Nobody here knows how. Your round is saved, though, so you could slip away.",
-]
+table refusal(turn: Int, is_saved: Bool) -> Str {
+  0 | _     => "The desk says that stopping is a matter for the committee."
+  1 | _     => "The committee is out on the course. They teed off in 1974."
+  2 | _     => "There's a form for that. It's kept just past the last hole."
+  3 | _     => "The greenskeeper has already ordered the turf for the next one."
+  _ | true  => "Nobody here knows how. Your round is saved, though, so you could slip away."
+  _ | false => "Nobody here knows how. Your latest play isn't saved, though, so don't slip away yet."
+}
 
 pub view Tools() {
   var open: Panel? = none
   var times_asked = 0
 
   fn ask_to_stop() {
-    toasts.show(refusals[@times_asked % refusals.size])
+    toasts.show(refusal(@times_asked % 5, game.is_every_stroke_saved()))
     @times_asked += 1
   }
 
