@@ -66,3 +66,11 @@ export async function holdUpStorage(browser) {
 
   return () => tab.run(() => window.release())
 }
+
+// The stamps on hole 2, and then the match.
+export async function contest(tab) {
+  await ready(tab)
+  return tab.run(() => {
+    return [...document.querySelectorAll("#hole-2 .stamps li, .standing b")].map(it => it.textContent)
+  })
+}
