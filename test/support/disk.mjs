@@ -32,6 +32,7 @@ async function fileWith(browser, text) {
 }
 
 export const cardOf = (browser, hole) => fileWith(browser, `{"number":${hole},"design"`)
+export const allowancesOf = browser => fileWith(browser, `{"holes":[2]}`)
 
 // Wins two holes, the second by the allowance for sand, and hits one stroke on the third.
 export async function playToHole3(browser) {
@@ -40,5 +41,5 @@ export async function playToHole3(browser) {
   for (const [aim, power] of shots) await putt(tab, aim, power)
   assert.deepEqual(await scoreboard(tab), ["3", "1", "Even"])
   await tab.send("HeapProfiler.collectGarbage")
-  return { tab, card: await cardOf(browser, 1), allowances: await fileWith(browser, `{"holes":[2]}`) }
+  return { tab, card: await cardOf(browser, 1), allowances: await allowancesOf(browser) }
 }
