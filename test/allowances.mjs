@@ -2,12 +2,11 @@
 // Damage to the small file costs nothing, since the cards say the same.
 import assert from "node:assert/strict"
 import { setTimeout as sleep } from "node:timers/promises"
-import { test, within } from "./support/chromium.mjs"
+import { test } from "./support/chromium.mjs"
 import { allowancesOf, damages, playToHole3 } from "./support/disk.mjs"
-import { contest, isWarned, putt, scoreboard } from "./support/player.mjs"
+import { contest, isWarned, opens, putt, scoreboard } from "./support/player.mjs"
 
 const twoUp = ["Your hole", "Habit broken", "2 up"]
-const opens = tab => within(15, () => tab.run(() => !!document.querySelector("#putt")))
 
 await test("however and whenever the allowances are damaged, every stroke is saved", async browser => {
   let { tab } = await playToHole3(browser)

@@ -21,7 +21,10 @@ const allowances_key = "round.allowances"
 data Allowances { holes: List<Int> = [] }
 Allowances is Json { is_saved = true }
 
+// How long a read is waited for. It's brief where a stroke would be held up by a file that the
+// round can do without.
 const patience = 5s
+const brief_patience = 500ms
 
 pub type Found = nothing | unreadable | round(Round)
 
@@ -66,7 +69,6 @@ fn read(known: Round?) -> Found {
   files = Map.of(await Storage.files(folder) else fail Refused {}, it => it)
   if files.size == 0 { return :nothing }
 
-  allowances = await read_allowances()
   var holes = List<Hole>()
   for index in 0..files.size {
     if holes.size != index * holes_per_card { return :unreadable }
@@ -77,25 +79,37 @@ fn read(known: Round?) -> Found {
     } else {
       bytes = await contents(file, patience) else fail Refused {}
       decoded = json.decode<Card>(bytes) catch _ { return :unreadable }
-      Card { holes: decoded.holes.map(hole => restored(hole, allowances)) }
+      Card { holes: decoded.holes.map(hole => hole.with_lies()) }
     }
 
     if not (1 <= card.holes.size <= holes_per_card) { return :unreadable }
     holes.append(card.holes)
   }
 
+  if holes.any(hole => granted(hole) != hole) {
+    listed = await recall_allowances(known)
+    holes = holes.map(hole => if listed.holes.has(hole.number) { granted(hole) } else { hole })
+  }
+
   :round(Round.from_holes(holes) else return :unreadable)
 }
 
-// The cards say the same, so a round can do without this file if it's damaged.
-fn read_allowances() -> Allowances {
+// The cards nearly always say the same, so a round can do without this file if it's damaged. But a
+// passing failure mustn't change a stamp, so a tab that knows no better tries once more.
+fn recall_allowances(known: Round?) -> Allowances {
+  if await read_allowances(brief_patience) is some(listed) { return listed }
+  if known is some(round) { return allowances_of(round) }
+
+  await sleep(4s)
+  await read_allowances(patience) else Allowances {}
+}
+
+// This is none if the file may be damaged.
+fn read_allowances(limit: Duration) -> Allowances? {
   match await Storage.get_file(allowances_key) {
-    :found(file) => {
-      bytes = await contents(file, patience) else fail Refused {}
-      json.decode<Allowances>(bytes) catch _ { Allowances {} }
-    }
+    :found(file) => json.decode<Allowances>(try await contents(file, limit)) catch _ { none }
     :missing => Allowances {}
-    :failed(_) => fail Refused {}
+    :failed(_) => none
   }
 }
 
@@ -110,10 +124,8 @@ fn contents(file: File, limit: Duration) -> List<u8>? {
   )
 }
 
-// Puts back what an earlier version leaves out of a hole.
-fn restored(saved: Hole, allowances: Allowances) -> Hole {
-  var hole = saved.with_lies()
-  if allowances.holes.has(hole.number) { hole.grant_allowance() }
+fn granted(take hole: Hole) -> Hole {
+  hole.grant_allowance()
   hole
 }
 
@@ -140,7 +152,7 @@ fn write(round: Round, found: Found) {
 
   // In this order, a save that's cut short leaves the round as it was at some earlier moment.
   allowances = allowances_of(round)
-  if allowances != (found.as_round().map(allowances_of) else Allowances {}) {
+  if await read_allowances(brief_patience) != some(allowances) {
     await store_json(allowances_key, json.encode(allowances))
   }
 

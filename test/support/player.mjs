@@ -1,5 +1,11 @@
 // What a person does at the page, for the scripts to share.
 import { readFileSync } from "node:fs"
+import { within } from "./chromium.mjs"
+
+// Whether a round is shown within fifteen seconds.
+export function opens(tab) {
+  return within(15, () => tab.run(() => !!document.querySelector("#putt")))
+}
 
 export function ready(tab) {
   return tab.until(() => !!document.querySelector('#putt:not([aria-disabled="true"])'))
