@@ -1,4 +1,5 @@
 // What a person does at the page, for the scripts to share.
+import assert from "node:assert/strict"
 import { readFileSync } from "node:fs"
 import { within } from "./chromium.mjs"
 
@@ -79,4 +80,16 @@ export async function contest(tab) {
   return tab.run(() => {
     return [...document.querySelectorAll("#hole-2 .stamps li, .standing b")].map(it => it.textContent)
   })
+}
+
+// Waits for "Start a new round", and gives how many seconds after the page's start it came.
+export async function offer(tab) {
+  const isOffered = () => document.querySelector("button")?.innerText == "Start a new round"
+  assert(await within(25, () => tab.run(isOffered)), "no new round was offered")
+  return tab.run(() => performance.now() / 1000)
+}
+
+export async function startNewRound(tab) {
+  await offer(tab)
+  await tab.run(() => document.querySelector("button").click())
 }
