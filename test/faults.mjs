@@ -2,22 +2,12 @@
 // Storage that's slow, can't be opened or gives out partway, which a page test can't arrange.
 import assert from "node:assert/strict"
 import { test } from "./support/chromium.mjs"
-import { holdUpStorage, isWarned, putt, ready, saveTheOldWay, scoreboard } from "./support/player.mjs"
+import { refuseToOpen } from "./support/faults.mjs"
+import {
+  holdUpStorage, isWarned, openOnCards, putt, ready, saveTheOldWay, scoreboard,
+} from "./support/player.mjs"
 
 const says = text => document.body?.innerText.includes(text)
-
-async function openOnCards(browser, holes) {
-  await saveTheOldWay(browser, holes)
-  const tab = await browser.open()
-  await tab.until(() => !localStorage.round)
-  return tab
-}
-
-function refuseToOpen() {
-  const open = IDBFactory.prototype.open
-  window.allow = () => { IDBFactory.prototype.open = open }
-  IDBFactory.prototype.open = () => { throw new DOMException("", "SecurityError") }
-}
 
 // Gives the hole in play as Putt first appears, and presses it there and then.
 function puttAtOnce() {
@@ -46,7 +36,7 @@ await test("a round that can't be reached is waited for", async browser => {
   const tab = await browser.open("/", refuseToOpen)
   await tab.until(says, "Your saved round can't be reached just now.")
   assert(await tab.run(() => !document.querySelector("#putt, .plot, .scoreboard")))
-  await tab.run(() => window.allow())
+  await tab.run(() => window.mend())
   assert.deepEqual(await scoreboard(tab), ["3", "0", "−2"])
 })
 

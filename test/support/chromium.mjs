@@ -31,6 +31,17 @@ export async function test(title, steps) {
   }
 }
 
+// Runs a test for each of the cases at once. They all end before a failure is passed on, so that no
+// browser is left running.
+export async function testEach(title, cases, steps) {
+  const runs = Object.entries(cases).map(([name, it]) => {
+    return test(`${title} ${name}`, browser => steps(browser, it))
+      .catch(cause => { throw new Error(name, { cause }) })
+  })
+  await Promise.allSettled(runs)
+  await Promise.all(runs)
+}
+
 // Whether a condition becomes true in so many seconds.
 export async function within(seconds, condition) {
   for (const end = Date.now() + 1000 * seconds; !(await condition()); await sleep(20)) {

@@ -43,3 +43,11 @@ export async function playToHole3(browser) {
   await tab.send("HeapProfiler.collectGarbage")
   return { tab, card: await cardOf(browser, 1), allowances: await allowancesOf(browser) }
 }
+
+export function storedKeys(tab) {
+  return tab.run(async () => {
+    const answer = request => new Promise(done => { request.onsuccess = () => done(request.result) })
+    const database = await answer(indexedDB.open("stet-files/"))
+    return answer(database.transaction("files").objectStore("files").getAllKeys())
+  })
+}

@@ -42,3 +42,10 @@ export const faults = {
     window.mend = () => { IDBObjectStore.prototype.put = put }
   },
 }
+
+// This one has to be run before the page starts.
+export function refuseToOpen() {
+  const open = IDBFactory.prototype.open
+  window.mend = () => { IDBFactory.prototype.open = open }
+  IDBFactory.prototype.open = () => { throw new DOMException("", "SecurityError") }
+}

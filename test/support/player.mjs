@@ -49,6 +49,13 @@ export async function saveTheOldWay(browser, holes) {
   }, birdie, holes)
 }
 
+export async function openOnCards(browser, holes) {
+  await saveTheOldWay(browser, holes)
+  const tab = await browser.open()
+  await tab.until(() => !localStorage.round)
+  return tab
+}
+
 export async function fillLocalStorage(browser) {
   const tab = await browser.open("/blank")
   await tab.run(() => {
