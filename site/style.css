@@ -53,7 +53,9 @@
 
 .caption:empty { opacity: 0 }
 
-.loading { grid-area: course; align-content: center; margin: 0; padding: 20px; background: var(--summer); color: var(--club); text-align: center }
+.loading { grid-area: course; display: grid; gap: 12px; place-content: center; justify-items: center; padding: 20px; background: var(--summer); color: var(--club); text-align: center }
+.loading p { margin: 0 }
+.loading small { color: inherit }
 
 .unsaved { position: fixed; inset: auto 8px 6px; z-index: 2; display: flex; gap: 16px; align-items: center; width: fit-content; margin: 0 auto; padding: 8px 16px; border-radius: var(--radius); background: var(--ink); color: var(--cream); font-size: 0.9rem; line-height: 1.2 }
 .unsaved button { flex: none; color: inherit }

@@ -1,12 +1,12 @@
 #!/usr/bin/env node
 // A round that can be read is never given up. These mostly wait, so they run side by side.
 import assert from "node:assert/strict"
+import { readFileSync, writeFileSync } from "node:fs"
 import { setTimeout as sleep } from "node:timers/promises"
 import { testEach, within } from "./support/chromium.mjs"
+import { cardOf, damages } from "./support/disk.mjs"
 import { faults, refuseToOpen } from "./support/faults.mjs"
 import { isWarned, offer, openOnCards, putt, scoreboard, startNewRound } from "./support/player.mjs"
-
-const oldRound = ["3", "0", "−2"]
 
 const mendedAfterAStroke = fault => async browser => {
   const tab = await browser.open("/", fault)
@@ -28,6 +28,15 @@ const mendedJustBefore = fault => async browser => {
   await tab.until(() => !!document.querySelector("#hole-3"))
 }
 
+async function putBack(browser) {
+  const card = await cardOf(browser, 1)
+  const bytes = readFileSync(card)
+  damages.emptied(card)
+  await offer(await browser.open())
+  await browser.quit()
+  writeFileSync(card, bytes)
+}
+
 function readSlowly() {
   File.prototype.arrayBuffer = async function () {
     await new Promise(done => setTimeout(done, 7000))
@@ -37,6 +46,7 @@ function readSlowly() {
 }
 
 const stories = {
+  "the offer isn't taken": putBack,
   "storage is shut": mendedAfterAStroke(refuseToOpen),
   "the database stalls": mendedAfterAStroke(faults["the database stalls"]),
   "reading a file failed": mendedJustBefore(faults["reading a file fails"]),
@@ -48,5 +58,5 @@ await testEach("a new round doesn't replace a whole one, when", stories, async (
   await (await openOnCards(browser, 3)).visit("/blank")
   await story(browser)
   await browser.quit()
-  assert.deepEqual(await scoreboard(await browser.open()), oldRound)
+  assert.deepEqual(await scoreboard(await browser.open()), ["3", "0", "−2"])
 })

@@ -1,16 +1,28 @@
 #!/usr/bin/env node
 // Within ten seconds of a stroke, either it's saved or the page says that it isn't.
 import assert from "node:assert/strict"
+import { setTimeout as sleep } from "node:timers/promises"
 import { test, within } from "./support/chromium.mjs"
-import { damages, playToHole3 } from "./support/disk.mjs"
+import { cardOf, damages, playToHole3 } from "./support/disk.mjs"
 import { faults } from "./support/faults.mjs"
-import { isWarned, putt, scoreboard } from "./support/player.mjs"
+import { isWarned, openOnCards, putt, scoreboard } from "./support/player.mjs"
 
 await test("a card that's emptied during play brings the warning", async browser => {
   const { tab, card } = await playToHole3(browser)
   damages.emptied(card)
   await putt(tab)
   assert(await within(10, () => isWarned(tab)))
+})
+
+await test("asking to stop finds damage that came after the last stroke", async browser => {
+  const tab = await openOnCards(browser, 3)
+  damages.removed(await cardOf(browser, 1))
+  for (let i = 0; i < 5; i++) {
+    await tab.run(() => document.querySelector(".tools button:last-child").click())
+    await sleep(500)
+  }
+
+  assert.match(await tab.run(() => document.body.innerText), /don't slip away yet/)
 })
 
 for (const [name, fault] of Object.entries(faults)) {

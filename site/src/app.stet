@@ -42,13 +42,7 @@ view Page() {
   <main class="club light" on.keydown={keys.press(event)}>
     <header><h1>"The Round That Never Ends"</h1></header>
     if game.is_loading {
-      <p class="loading" role="status">
-        if game.is_storage_refused {
-          "Your saved round can't be reached just now. Trying again…"
-        } else {
-          "Looking for your round…"
-        }
-      </p>
+      <Waiting/>
     } else {
       <Course/>
       <p class="caption" role="status">{@caption}</p>
@@ -60,6 +54,29 @@ view Page() {
     }
     if game.has_save_failed { <SaveWarning/> }
   </main>
+}
+
+view Waiting() {
+  var has_waited = false
+
+  task count_down {
+    await sleep(15s)
+    @has_waited = true
+  }
+
+  <div class="loading">
+    <p role="status">
+      if game.is_storage_refused {
+        "Your saved round can't be reached just now. Trying again…"
+      } else {
+        "Looking for your round…"
+      }
+    </p>
+    if @has_waited {
+      <button on.click={game.start_over()}>"Start a new round"</button>
+      <small>"If your saved round still can't be read, this gives it up."</small>
+    }
+  </div>
 }
 
 view SaveWarning() {

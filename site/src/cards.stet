@@ -26,7 +26,13 @@ Allowances is Json { is_saved = true }
 const patience = 5s
 const brief_patience = 500ms
 
-pub type Found = nothing | unreadable | round(Round)
+// What to do about cards that can't be read. `wait_long` is for a disk that has proved to be slow,
+// and `give_up` for a player who has asked for a new round.
+pub type Policy = keep_trying | wait_long | give_up
+
+// Cards are `unreadable` if they make no sense. `damaged` has the keys of those whose bytes the
+// browser wouldn't give, which may yet pass.
+pub type Found = nothing | unreadable | damaged(List<Text>) | round(Round)
 
 // The cards couldn't be read or written. A later try may work.
 pub data Refused {}
@@ -38,19 +44,21 @@ pub fn Found.as_round(self) -> Round? {
 // Reads the saved round, and saves the one that `choose` then gives, if any, unless that would undo
 // play. `known` is what this tab last read or wrote. `finish` is told what's on the cards
 // afterward, or none if any of that was refused.
-pub fn update(known: Round?, choose: fn(Found) -> Round?, finish: fn(Found?)) {
-  await with_lock(() => finish(await read_and_write(known, choose) catch _ { none })) catch _ {
+pub fn update(known: Found, policy: Policy, choose: fn(Found) -> Round?, finish: fn(Found?)) {
+  await with_lock(() => finish(await read_and_write(known, policy, choose) catch _ {
+    none
+  })) catch _ {
     finish(none)
   }
 }
 
-fn read_and_write(known: Round?, choose: fn(Found) -> Round?) -> Found {
+fn read_and_write(known: Found, policy: Policy, choose: fn(Found) -> Round?) -> Found {
   // A round is compared with what has just been read, and never with what a caller says is saved.
-  claim before write(_, compared) { last read returned compared } except [choose]
+  claim before write(_, compared, _) { last read returned compared } except [choose]
 
-  found = await read(known)
+  found = await read(known, policy)
   round = choose(found) else return found
-  await write(round, found)
+  await write(round, found, policy)
   :round(round)
 }
 
@@ -64,20 +72,31 @@ fn with_lock(work: fn()) {
   _ = await navigator.locks.request(folder, options, _ => await work()) catch _ { fail Refused {} }
 }
 
-// Only the last card of `known` can have changed since this tab saw it.
-fn read(known: Round?) -> Found {
-  files = Map.of(await Storage.files(folder) else fail Refused {}, it => it)
-  if files.size == 0 { return :nothing }
+fn read(known: Found, policy: Policy) -> Found {
+  files = await Storage.files(folder) else fail Refused {}
+  if files.is_empty() { return :nothing }
+
+  // Only the last card of `known` can have changed since this tab saw it.
+  remembered = if known is :round(round) { min(last_card(round), files.size - 1) } else { 0 }
+  skipped = List.filled_by(remembered, key_of)
+  wanted = files.filter(((key, _)) => not skipped.has(key))
+  answers = await all_of(wanted, ((key, file)) => {
+    (key, await contents(file, patience_with(key, known, policy)))
+  })
+
+  lost = answers.filter(((_, bytes)) => bytes is none).map(((key, _)) => key)
+  if not lost.is_empty() { return :damaged(lost) }
+  if remembered + wanted.size != files.size { return :unreadable }
 
   var holes = List<Hole>()
   for index in 0..files.size {
     if holes.size != index * holes_per_card { return :unreadable }
 
-    file = files.get(key_of(index)) else return :unreadable
-    card = if known is some(round) and index < min(last_card(round), files.size - 1) {
+    card = if known is :round(round) and index < remembered {
       card_of(round, index)
     } else {
-      bytes = await contents(file, patience) else fail Refused {}
+      some((_, some(bytes))) =
+        answers.first_where(it => it.0 == key_of(index)) else return :unreadable
       decoded = json.decode<Card>(bytes) catch _ { return :unreadable }
       Card { holes: decoded.holes.map(hole => hole.with_lies()) }
     }
@@ -87,11 +106,30 @@ fn read(known: Round?) -> Found {
   }
 
   if holes.any(hole => granted(hole) != hole) {
-    listed = await recall_allowances(known)
+    listed = await recall_allowances(known.as_round())
     holes = holes.map(hole => if listed.holes.has(hole.number) { granted(hole) } else { hole })
   }
 
   :round(Round.from_holes(holes) else return :unreadable)
+}
+
+fn patience_with(key: Str, known: Found, policy: Policy) -> Duration {
+  match policy {
+    :wait_long => 2m
+
+    // This card has had its time, and the new round's first stroke is waiting.
+    :give_up if known is :damaged(lost) and lost.has(key) => 1s
+    else => patience
+  }
+}
+
+// Whether these cards can all be read. This may never answer, so it doesn't take the lock.
+pub fn can_read(keys: [Text]) -> Bool {
+  answers = await all_of(keys, key => {
+    await Storage.get_file(key) is :found(file) and await Files.read_bytes(file) is not none
+  })
+
+  not answers.has(false)
 }
 
 // The cards nearly always say the same, so a round can do without this file if it's damaged. But a
@@ -130,21 +168,36 @@ fn granted(take hole: Hole) -> Hole {
 }
 
 // Saves a round in place of what `read` has just found, unless that would undo any play.
-fn write(round: Round, found: Found) {
+fn write(round: Round, found: Found, policy: Policy) {
   claim before write_card(written, _) {
     written == round and if found is :round(saved) { round.continues(saved) }
   }
 
   claim before write_card(_, _) {
-    if found is :unreadable { put_aside returned _ }
+    if found is :unreadable | :damaged(_) { put_aside returned _ }
   }
 
-  claim before put_aside() { found is :unreadable }
+  // Only cards that couldn't be read are ever lost, and only by the player's choice.
+  claim before put_aside(lost) {
+    match found {
+      :unreadable => lost.is_empty()
+      :damaged(keys) => lost == keys and policy == :give_up
+      else => false
+    }
+  }
+
+  claim before store(_, _) { found is not :damaged(_) or policy == :give_up }
 
   first = match found {
     :nothing => 0
     :unreadable => {
-      await put_aside()
+      await put_aside([])
+      0
+    }
+    :damaged(lost) => {
+      if policy != :give_up { fail Refused {} }
+      await put_allowances_aside()
+      await put_aside(lost)
       0
     }
     :round(saved) => if round.continues(saved) { last_card(saved) } else { fail Refused {} }
@@ -163,10 +216,19 @@ fn write_card(round: Round, index: Int) {
   await store_json(key_of(index), json.encode(card_of(round, index)))
 }
 
+fn put_allowances_aside() {
+  if await read_allowances(brief_patience) is some(listed) and not listed.holes.is_empty() {
+    await store_json("round.unread/allowances", json.encode(listed))
+  }
+}
+
 // The first card is removed first, so that what's left can't be taken for a round.
-fn put_aside() {
+fn put_aside(lost: [Text]) {
   files = await Storage.files(folder) else fail Refused {}
-  for (key, file) in files { await store(key.replace(folder, "round.unread/"), file) }
+  for (key, file) in files {
+    if not lost.has(key) { await store(key.replace(folder, "round.unread/"), file) }
+  }
+
   for (key, _) in files { await store(key, none) }
 }
 

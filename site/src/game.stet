@@ -43,6 +43,10 @@ pub fn layout_of(hole: Int) -> Layout? { @holes.get(hole - 1)?.design.layout }
 
 pub fn is_every_stroke_saved() -> Bool { @saved.has_every_stroke() }
 
+pub fn check_save() { @saved.sync() }
+
+pub fn start_over() { @saved.start_over() }
+
 pub action putt(shot: Shot) {
   skip if running
 

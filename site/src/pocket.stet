@@ -26,4 +26,6 @@ pub fn last_stroke() -> Stroke? {
 
 pub fn note_stroke(stroke: Stroke) { put("last_stroke", json.encode(stroke)) }
 
+pub fn forget_stroke() { put("last_stroke", none) }
+
 fn put(key: Str, text: Str?) -> ignorable Bool { Storage.set(:local, key, text) }

@@ -1,6 +1,6 @@
 // Keeps this tab's round and the saved one the same.
 import storage
-import ./cards { Found }
+import ./cards { Found, Policy }
 import ./pocket
 import ./round { Move, Round }
 import ./stroke { Stroke }
@@ -24,7 +24,21 @@ pub helper saved_round(on.outside_change) {
   var has_read = false
   pub var is_refused = false
 
-  live is_saved = @value == (@found.as_round() else first_visit)
+  // The player has asked for a new round, and it hasn't yet taken the old one's place.
+  var is_starting_over = false
+  var is_disk_slow = false
+
+  // Once a round has turned out to be readable, it isn't given up.
+  live policy: Policy = if @is_disk_slow {
+    :wait_long
+  } else if @is_starting_over and not @has_read {
+    :give_up
+  } else {
+    :keep_trying
+  }
+
+  live is_damaged = @found is :damaged(_)
+  live is_saved = not @is_damaged and @value == (@found.as_round() else first_visit)
   pub live has_failed = @is_refused and not @is_loading and not @is_saved
 
   pub live is_unreadable = @value == first_visit
@@ -36,12 +50,24 @@ pub helper saved_round(on.outside_change) {
     if @is_loading { return none }
 
     played = @value.make(move)
-    if played is some(stroke) { pocket.note_stroke(stroke) }
+
+    // A new round's stroke mustn't be replayed on the old one.
+    if played is some(stroke) and not @is_starting_over { pocket.note_stroke(stroke) }
     sync()
     played
   }
 
   pub fn has_every_stroke() -> Bool { @value.log() == (@found.as_round() else first_visit).log() }
+
+  pub fn start_over() {
+    if not @is_loading { return }
+
+    (@is_starting_over, @is_loading, @is_refused) = (true, false, false)
+
+    // A try that's under way would only wait for those cards again.
+    if @is_damaged { sync.stop() }
+    sync()
+  }
 
   task load { sync() }
 
@@ -60,11 +86,20 @@ pub helper saved_round(on.outside_change) {
     @is_refused = true
   }
 
-  action sync() {
+  // A card that's only slow answers in the end, and has to be given longer.
+  task notice_slow_disk {
+    run while @is_damaged
+
+    :damaged(keys) = @found else return
+    if await cards.can_read(keys) { @is_disk_slow = true }
+  }
+
+  pub action sync() {
     queue if running
 
     await cards.update(
-      @found.as_round(),
+      @found,
+      @policy,
       latest => choose(latest),
       outcome => match outcome {
         some(on_cards) => note_success(on_cards)
@@ -75,6 +110,11 @@ pub helper saved_round(on.outside_change) {
 
   // Takes in what has just been read, and gives the round to save, if there's one.
   fn choose(latest: Found) -> Round? {
+    if latest is :damaged(_) {
+      @found = latest
+      return @value
+    }
+
     catch_up(latest)
     (@found, @has_read) = (latest, true)
     if @is_loading { @is_refused = false }
@@ -86,7 +126,8 @@ pub helper saved_round(on.outside_change) {
   }
 
   fn note_success(on_cards: Found) {
-    @found = on_cards
+    if @is_damaged { pocket.forget_stroke() }
+    (@found, @is_starting_over) = (on_cards, false)
 
     // A move that was made meanwhile is still to be saved.
     if @is_saved { @is_refused = false }
@@ -98,16 +139,16 @@ pub helper saved_round(on.outside_change) {
     @is_refused = true
 
     // A browser that has never saved a card may allow none, and its player can still play.
-    if @has_read or not pocket.has_cards() { finish_loading() }
+    if not @is_damaged and (@has_read or not pocket.has_cards()) { finish_loading() }
   }
 
   fn catch_up(latest: Found) {
     // If two tabs have parted, the first to save wins. But one whose saves have been failing may
     // have finished holes since, so it keeps them, and `cards.write` goes on refusing it.
     if latest is :round(saved) and not @value.continues(saved) {
-      if saved.continues(@value) or @is_loading or @is_saved {
+      if saved.continues(@value) or @is_loading or @is_saved or @value == first_visit {
         replace_with(saved)
-      } else if not @has_failed {
+      } else if not @has_failed and not @is_starting_over {
         // This tab putted before it had heard of the other's move, so its stroke comes second.
         overtaken = @value.current().strokes.last()?.shot
         replace_with(saved)

@@ -27,6 +27,9 @@ pub view Tools() {
   fn ask_to_stop() {
     toasts.show(refusal(@times_asked % 5, game.is_every_stroke_saved()))
     @times_asked += 1
+
+    // The save may have been damaged since the last stroke, and the fifth reply has to know.
+    game.check_save()
   }
 
   fn visit(hole: Int) {

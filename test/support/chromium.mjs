@@ -93,6 +93,7 @@ class Browser {
   }
 
   async quit() {
+    if (!this.process) return
     this.send("Browser.close")
     await once(this.process, "exit")
     this.process = null
