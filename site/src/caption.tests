@@ -1,7 +1,8 @@
 // The caption in an upright window. app.tests has it on a phone that's held sideways.
-import test_tabs { css }
-import ./golfers { played }
-import ./player { caption, resume }
+import test_tabs { BoundingBox, BrowserTab, css }
+import ./golfers { holes_that_went, played }
+import ./player { caption, putt, resume }
+import ./round { Round }
 
 with test_tabs
 
@@ -21,4 +22,43 @@ test "on an upright phone, a match's result covers neither the cup, the flag nor
 
     tab.reload()
   }
+}
+
+const upright_windows = [
+  (320, 553), (320, 900), (375, 553), (390, 750), (430, 553), (553, 553), (759, 760), (760, 760),
+  (820, 1180), (1049, 1050), (1050, 1050), (1080, 1920),
+]
+
+// Gives where the hole is in each window. No cup is nearer the top of its plot than 104 of 760
+// units, a flag stands under 60 above that, and no ball is below 690.
+fn expect_clear_of_play(tab: BrowserTab) -> List<BoundingBox> {
+  var places = List<BoundingBox>()
+  for (width, height) in upright_windows {
+    tab.resize(width, height)
+    (words, plot) = (tab.bounding_box(css(".caption")), tab.bounding_box(css("#hole-9 .links")))
+    unit = plot.height / 760.0
+    in_play = BoundingBox { ..plot, y: plot.y + 44.0 * unit, height: (690.0 - 44.0) * unit }
+    expect not words.overlaps(in_play)
+    expect words.x >= 0.0 and words.x + words.width <= F64(width)
+    expect words.y >= 0.0 and words.y + words.height <= F64(height)
+    expect not tab.overflows_horizontally(css(".caption"))
+    places.push(plot)
+  }
+
+  places
+}
+
+test "in any upright window, no caption is where a cup, flag or ball can be, or moves the hole" {
+  set_time_limit(120s)
+  tab = resume(Round.from_holes(holes_that_went("rwww lll h .")) else panic("they're in order"))
+  places = expect_clear_of_play(tab)
+
+  putt(tab, -90, 20)
+  expect caption(tab) == "Splash. The ball goes back to where it was. Stroke 2."
+  expect expect_clear_of_play(tab) == places
+
+  for _ in 0..7 { putt(tab, 180, 3) }
+  expect expect_clear_of_play(tab) == places
+  expect caption(tab)
+    == "Picked up. Greenskeeper's hole. You win match 1 by 4 to 4, with a miss redeemed. The greenskeeper is taking notes…"
 }
