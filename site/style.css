@@ -78,12 +78,21 @@
       / minmax(0, 1fr) auto;
   }
 
-  .club > header { align-self: center; padding-right: 0 }
+  /* The title shrinks as the score widens, since another line of it would move the hole. */
+  .club > header { container-type: size; align-content: center; min-height: 3rem; padding: 0 0 0 14px }
+  .club h1 { margin: 0; font-size: min(1.05rem, 13cqw) }
 }
 
 /* Here each sign is below its hole, so the caption moves out of its way. */
 @media (width < 1050px) {
   .caption { place-self: start center; margin-top: 6px; padding: 4px 12px; font-size: 0.82rem }
+}
+
+/* Upright, it has a strip of two lines above the map, whatever it says. A third line hangs over the
+   lawn, and ends above any flag. */
+@media (width < 1050px) and (orientation: portrait) {
+  .club { --caption-strip: 2.25rem }
+  .caption { place-self: start stretch; align-content: center; max-width: none; min-height: var(--caption-strip); margin: 0; padding: 0 6px 3px; border-radius: 0; background: var(--club); line-height: 1.15 }
 }
 
 @media (prefers-reduced-motion: reduce) {

@@ -35,7 +35,8 @@ fn expect_clear_of_play(tab: BrowserTab) -> List<BoundingBox> {
   var places = List<BoundingBox>()
   for (width, height) in upright_windows {
     tab.resize(width, height)
-    (words, plot) = (tab.bounding_box(css(".caption")), tab.bounding_box(css("#hole-9 .links")))
+    (words, plot) =
+      (tab.bounding_box(css(".caption")), tab.bounding_box(css("#hole-9 .links > svg")))
     unit = plot.height / 760.0
     in_play = BoundingBox { ..plot, y: plot.y + 44.0 * unit, height: (690.0 - 44.0) * unit }
     expect not words.overlaps(in_play)
@@ -61,4 +62,16 @@ test "in any upright window, no caption is where a cup, flag or ball can be, or 
   expect expect_clear_of_play(tab) == places
   expect caption(tab)
     == "Picked up. Greenskeeper's hole. You win match 1 by 4 to 4, with a miss redeemed. The greenskeeper is taking notes…"
+}
+
+test "the hole is in the same place, however wide the score above it" {
+  set_time_limit(120s)
+  var places = List<BoundingBox>()
+  for round in [Round(), played(List.filled(72, (180, 3)))] {
+    tab = resume(round, browser: "{round.holes.size}")
+    tab.resize(320, 553)
+    places.push(tab.bounding_box(css(".open > svg")))
+  }
+
+  expect places[0] == places[1]
 }
