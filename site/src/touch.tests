@@ -85,3 +85,57 @@ test "a tap that slides a little plays nothing" {
   swipe(tab, ball, down(30.0))
   expect shots(tab).size == 1
 }
+
+test "all round the hole, a finger on a rail aims, and one on the lawn scrolls" {
+  set_time_limit(240s)
+  (width, height) = each((320, 553), (1024, 768))
+  tab = on_phone(on_flooded_hole(), width, height)
+  for rail in on_flooded_hole().current().design.layout.rails() {
+    has_scrolled = swipe(tab, outside(tab, rail, 17.0), down(-60.0))
+    expect shots(tab) == [] and has_scrolled
+
+    edge = outside(tab, rail, -1.0)
+    land(tab, edge)
+    slide(tab, edge + down(-40.0))
+    expect tab.count(css(".band")) == 1 and outside(tab, rail, -1.0) == edge
+    tab.cancel_touch()
+  }
+}
+
+test "wherever another finger is, and whichever lands first, none putts until all have lifted" {
+  set_time_limit(240s)
+  tab = on_phone(on_flooded_hole(), 390, 750)
+  ball = on_screen(tab, on_flooded_hole().current().ball().vector())
+  (green, lawn, title) =
+    (ball + down(-80.0), Vector { x: 10.0, y: 300.0 }, Vector { x: 30.0, y: 20.0 })
+  for other in [green, lawn, title] {
+    for is_other_first in [true, false] {
+      if is_other_first { land(tab, other, finger: 2) }
+      land(tab, ball)
+      slide(tab, ball + down(30.0))
+      if not is_other_first { land(tab, other, finger: 2) }
+      tab.finger_up(finger: 2)
+
+      // A fresh finger comes and goes while the first is still down.
+      land(tab, green, finger: 3)
+      slide(tab, green + down(30.0), finger: 3)
+      for finger in [3, 1] { tab.finger_up(finger: finger) }
+      expect shots(tab) == []
+    }
+  }
+
+  swipe(tab, ball, down(30.0))
+  expect shots(tab).size == 1
+}
+
+test "in any window, 12 pixels is a tap, and a longer drag goes from 1% to 100%" {
+  set_time_limit(120s)
+  (width, height) = each((568, 320), (320, 553), (390, 750), (1080, 1920))
+  tab = on_phone(on_sandy_hole(), width, height)
+  cup = on_screen(tab, on_sandy_hole().current().design.layout.cup.vector())
+  swipe(tab, cup, down(12.0))
+  expect shots(tab) == []
+
+  for pixels in [13.0, F64(height) / 4.0] { swipe(tab, cup, down(pixels)) }
+  expect shots(tab) == [Shot { aim: 0, power: 1 }, Shot { aim: 0, power: 100 }]
+}
