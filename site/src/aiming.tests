@@ -39,7 +39,7 @@ test "a drag is called off by going back to its start, or by Escape" {
   expect ball(tab) == on_the_tee
 }
 
-test "an interrupted touch isn't a stroke, and a second finger is ignored" {
+test "an interrupted touch isn't a stroke, and a second finger calls the putt off" {
   tab = start()
   tab.finger_down(green(), 300.0, 400.0)
   tab.finger_move(green(), 300.0, 480.0)
@@ -54,7 +54,7 @@ test "an interrupted touch isn't a stroke, and a second finger is ignored" {
   tab.finger_up(finger: 2)
   tab.finger_up()
   wait(3s)
-  expect ball(tab) == "translate(240.0 419.0)"
+  expect ball(tab) == on_the_tee
 }
 
 test "a drag that starts while the ball rolls isn't a second stroke" {

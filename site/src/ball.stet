@@ -3,7 +3,7 @@ import ./drawing { move_to, trail }
 import ./geometry { Vector }
 import ./notes { Role }
 import ./physics { Ending, Roll, Shot, ball_radius }
-import ./slingshot { Pull, slack }
+import ./slingshot { Pull }
 
 pub view Ball(place: Vector, sinking: Ending?) {
   <g class="ball yours" class.sinking={sinking is not none} transform={move_to(place)}>
@@ -33,7 +33,7 @@ pub view Arrow(place: Vector, shot: Shot) {
 // The elastic between where the pointer was pressed and where it is.
 pub view Band(pull: Pull) {
   <g class="band">
-    <circle cx={pull.from.x} cy={pull.from.y} r={slack}/>
+    <circle cx={pull.from.x} cy={pull.from.y} r={pull.slack}/>
     <line x1={pull.from.x} y1={pull.from.y} x2={pull.to.x} y2={pull.to.y}/>
     <circle class="grip" cx={pull.to.x} cy={pull.to.y} r="5"/>
   </g>

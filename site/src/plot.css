@@ -13,7 +13,11 @@
 
 .links { position: relative; flex: none; width: min(100cqh * 480 / 760, 100cqw - 350px) }
 .links > svg { display: block; width: 100%; overflow: visible; user-select: none }
-.open > svg { touch-action: none; cursor: crosshair }
+
+/* A finger putts on the green and its rails, and scrolls on the lawn. */
+.open > svg { touch-action: pan-x pan-y; cursor: crosshair }
+.open > svg > :global(g) { pointer-events: none }
+.putting-area { fill: none; stroke: transparent; stroke-width: 32; stroke-linejoin: round; pointer-events: all }
 
 .trail path { fill: none; stroke: #fff; stroke-width: 2; stroke-dasharray: 5 6; stroke-linejoin: round; opacity: 0.45 }
 .trail circle { fill: #ffffffd0 }

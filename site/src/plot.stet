@@ -1,7 +1,7 @@
 // One hole on the map, with the strokes that have been played on it.
 import ./aiming
 import ./ball { Arrow, Ball, Band, Ghost }
-import ./drawing { move_to, trail }
+import ./drawing { closed_path, move_to, trail }
 import ./game
 import ./garden { season_of }
 import ./green { Flag, Green }
@@ -39,7 +39,11 @@ pub view Plot(hole: Hole) {
         for stroke in hole.strokes key stroke.number { <Trail layout={@layout} stroke={stroke}/> }
         <Replay number={hole.number}/>
         <Flag layout={@layout} number={hole.number}/>
-        if @is_open { <Player/> }
+        if @is_open {
+          <Player/>
+          // A finger on the green or its rails mustn't scroll, and `touch-action` is ignored here.
+          <path class="putting-area" d={closed_path(@layout.outline)} on.touchstart={event.prevent_default()}/>
+        }
       </svg>
       if hole.is_finished() { <Medal hole={hole} is_new={@is_current}/> }
     </div>

@@ -2,15 +2,14 @@
 import ./geometry { Vector }
 import ./physics { Shot }
 
-// A pull that's shorter than the slack is no shot at all, so a player can change their mind.
-pub const slack = 10.0
 const full_stretch = 150.0
 
-// `from` is where the pointer was pressed, and `to` is where it is now.
-pub data Pull { from: Vector, to: Vector }
+// `from` is where the pointer was pressed, and `to` is where it is now. A pull that's shorter than
+// the slack is no shot at all, so a player can change their mind.
+pub data Pull { from: Vector, to: Vector, slack: F64 = 10.0 }
 
 pub fn Pull.shot(self) -> Shot? {
-  stretch = @from.distance_to(@to) - slack
+  stretch = @from.distance_to(@to) - @slack
   if stretch <= 0.0 { return none }
 
   Shot {

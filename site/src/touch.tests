@@ -91,7 +91,7 @@ test "all round the hole, a finger on a rail aims, and one on the lawn scrolls" 
   (width, height) = each((320, 553), (1024, 768))
   tab = on_phone(on_flooded_hole(), width, height)
   for rail in on_flooded_hole().current().design.layout.rails() {
-    has_scrolled = swipe(tab, outside(tab, rail, 17.0), down(-60.0))
+    has_scrolled = swipe(tab, outside(tab, rail, 17.0), down(-30.0))
     expect shots(tab) == [] and has_scrolled
 
     edge = outside(tab, rail, -1.0)
