@@ -45,9 +45,10 @@ pub fn Found.as_round(self) -> Round? {
 // play. `known` is what this tab last read or wrote. `finish` is told what's on the cards
 // afterward, or none if any of that was refused.
 pub fn update(known: Found, policy: Policy, choose: fn(Found) -> Round?, finish: fn(Found?)) {
-  await with_lock(() => finish(await read_and_write(known, policy, choose) catch _ {
-    none
-  })) catch _ {
+  await with_lock(() => {
+    outcome: Found? = await read_and_write(known, policy, choose) catch _ { none }
+    finish(outcome)
+  }) catch _ {
     finish(none)
   }
 }
@@ -86,6 +87,8 @@ fn read(known: Found, policy: Policy) -> Found {
 
   lost = answers.filter(((_, bytes)) => bytes is none).map(((key, _)) => key)
   if not lost.is_empty() { return :damaged(lost) }
+
+  // A card that was skipped still has to be there.
   if remembered + wanted.size != files.size { return :unreadable }
 
   var holes = List<Hole>()

@@ -42,7 +42,11 @@ pub view Plot(hole: Hole) {
         if @is_open {
           <Player/>
           // A finger on the green or its rails mustn't scroll, and `touch-action` is ignored here.
-          <path class="putting-area" d={closed_path(@layout.outline)} on.touchstart={event.prevent_default()}/>
+          <path
+            class="putting-area"
+            d={closed_path(@layout.outline)}
+            on.touchstart={event.prevent_default()}
+          />
         }
       </svg>
       if hole.is_finished() { <Medal hole={hole} is_new={@is_current}/> }

@@ -22,6 +22,8 @@ pub helper saved_round(on.outside_change) {
   // What was on the cards when this tab last read or wrote them.
   var found = Found.nothing
   var has_read = false
+
+  // This is also set by a save that's taking too long.
   pub var is_refused = false
 
   // The player has asked for a new round, and it hasn't yet taken the old one's place.
