@@ -20,6 +20,10 @@ keys and then Space. With Shift, an arrow is worth 10, on a slider too. On each 
 shows your favorite shot failing and a gold one shows your miss dropping. Hit that miss again, and
 you have an ace.
 
+A finger that lands on the green or its rails putts, wherever it goes next, and one on the lawn
+scrolls the map. Lifting it within 12 pixels of where it landed plays nothing. A second finger calls
+the putt off, and none putts until all have lifted.
+
 Scroll down the map for earlier holes. The notebook shows which habit is in the lead, and the
 scorecard has your matches and the log of every stroke.
 
@@ -74,13 +78,21 @@ None of this shows until the ball has stopped.
   sign says why.
 - **Scoring.** Water sends the ball back, and costs only that stroke. After eight strokes the ball
   is picked up, and the hole scores nine. Par is 3, or 2 on a plain hole.
-- **There's no way to stop, or to start over,** short of clearing the site's data with the page
-  closed. Each stroke is saved as it's hit, and outlasts a crash two seconds later. A round is saved
-  for as long as the browser gives the site room, at about 2.5 KB a hole. If a save is refused, the
-  page says so and plays on, and tries again every two seconds until it's all saved.
-- **No round is shown or played until the saved one has been read.** If the browser won't let it be
-  read, the page says so and keeps trying. A damaged save is put aside as `round.unread`, at the
-  first stroke of a new round.
+- **There's no way to stop, or to give up a round that can be read,** short of clearing the site's
+  data with the page closed. Each stroke is saved as it's hit, and outlasts a crash two seconds
+  later. A round is saved for as long as the browser gives the site room, at about 2.5 KB a hole.
+- **If a save is refused, or takes five seconds,** the page says so and plays on, and keeps trying.
+  The warning goes when all is saved. One that's dismissed stays away until saving has worked and
+  failed again. "Ask to stop" only says that you could slip away if every stroke is saved.
+- **The page waits for the saved round,** and keeps trying if it can't be read. After 15 seconds it
+  also offers "Start a new round". Pressing that tries the old one once more. If it can be read, it
+  stays. If some of its files can't, the rest are put aside as `round.unread`, and the new round is
+  saved. If storage can't be reached at all, the new round is played with the warning until it can.
+- **If the old round turns up after a stroke of the new one,** the tab plays on with its warning, and
+  a reload takes it to the old round.
+- **A save that can be read but makes no sense** is put aside at the first stroke of a new round.
+- **Damage to the small file, `round.allowances`,** stops neither loading nor saving. It's written
+  again at the next stroke.
 - **An earlier version's round carries over by itself.** It's removed from local storage only once
   it's all in the new save, and it never replaces later play. One of over fifty holes is moved
   before it's shown, which adds 0.4 to 1 second to that one load at 2,000 holes.
@@ -92,7 +104,9 @@ None of this shows until the ball has stopped.
 - **A match's board** appears with the next match's first hole, on the path between the two.
 - **A forgiven stroke that's the chosen miss** is still described as it happened, as in "you came up
   short". That isn't a mark against you.
-- **On a phone held sideways,** the caption is below the controls, and not on the map.
+- **On a phone held sideways,** the caption is below the controls, and not on the map. In an
+  upright window under 1,050 pixels wide, it has a strip above the map.
+- **A pen counts as a finger.** A mouse can also drag from the lawn beside the rails.
 - **A drag is how far the hand has moved,** even if the map scrolls under it. A key that's held down
   is one stroke.
 
@@ -101,19 +115,34 @@ None of this shows until the ball has stopped.
 - **A player who only ever hits one shot gets plain holes.** That shot is both the favorite and the
   miss, and can't both fail and drop.
 - **A windmill rules out the named miss and the obvious shot** as aces that are aimed at the flag.
-  Other aces are fair finds, and about one such hole in four has one within 4° of the flag.
+  Other aces are fair finds, and about one such hole in three has one within 4° of the flag. That
+  ace breaks the habit, though it shows it.
 - **A save's strokes aren't checked as it's read,** though its designs and the order of its holes
   are. So one that's edited by hand can have any scores and citations, can use a miss twice, and can
   have a hole that can't be drawn.
+- **An older sign may cite marks that the log no longer shows,** if they were for the power of
+  strokes from sand. Its habit is still the one to avoid.
+- **A second window can show a result early,** while the ball is still rolling in the first.
 
 Saving has these limits:
 
 - Play that the browser refused to save is lost if the tab is closed or reloaded before there's
-  room. A browser that's short of room may also clear the site's data by itself.
+  room.
+- One damaged file of holes costs the whole round. The others are put aside, but the page can't
+  bring them back. An open tab only rereads the latest, of fifty holes at most, so it gives no
+  warning of damage to an earlier one. That's found at the next load.
+- A file that still fails when "Start a new round" is pressed is gone, even if the disk would have
+  given it later. So is one that takes over about ten seconds to read. Putting a very long round
+  aside takes a few seconds, and a crash meanwhile loses the new round's first strokes.
+- The page doesn't say when play has vanished. If the save's files are cleared, it's a first visit,
+  and if just the latest are, the round goes back to where the rest end. A browser that's short of
+  room may clear them by itself, and the page doesn't ask it not to.
 - If another tab saves different play meanwhile, the tab that was refused plays on by itself, with
-  its warning, and never saves again. A reload takes it to the saved round.
+  its warning, and never saves again. A reload takes it to the saved round. So one stroke in a second
+  tab can cost finished holes, and the warning doesn't say why.
 - Two tabs that putt at once make just one stroke if they hit the same shot, or if the first ends
-  the hole. A tab that's overtaken while its disk stalls keeps only its latest stroke.
+  the hole. A tab that's overtaken while its disk stalls keeps only its latest stroke, so a hole
+  that it had shown as finished can reopen.
 - Tabs take turns by a lock, which a browser only gives a site on https or localhost. Elsewhere, two
   tabs that save at the same moment can overwrite each other.
 - When the save can't be reached, a note in local storage tells the page that there's one to wait
@@ -127,7 +156,9 @@ Saving has these limits:
 - Likewise, a tab that's been open since before the allowance for sand knows nothing of it. It shows
   every hole without one, and the holes that it finishes or builds have none. If it saves, any of
   the latest fifty signs may say that a miss from sand was overdone or short. It changes no stamp or
-  match in the save, since the holes that had the allowance are also listed in `round.allowances`.
+  match in the save, since the holes that had the allowance are also listed in `round.allowances`,
+  unless that file is then damaged too. But holing out in it can lose you that hole, for the power
+  of a stroke from sand.
 - A damaged save that's put aside overwrites an earlier one. If there's no room to put it aside,
   it stays where it is, and the new round may not be saved until there is.
 
@@ -177,7 +208,9 @@ any but the first and the plain ones. A *move* is a putt, or walking on to the n
   or after eight strokes, and scores its strokes, or nine if it's picked up. (round, hole)
 - **A save undoes no play.** Every save first reads the saved round, and is refused unless it keeps
   all of that round's holes, strokes and finished scores. A save that was found to be damaged isn't
-  written over until it has been put aside. (cards, round)
+  written over until it has been put aside. While a file of holes can't be read, no file is written
+  or removed unless the page says to give the round up. That it only says so after "Start a new
+  round" is only tested. (cards, round)
 - **The page has no other way to save a round,** so no button can skip that check. All else that it
   writes is the mute setting and a few notes in local storage, and those never overwrite an earlier
   version's save. (app)
@@ -197,11 +230,11 @@ any but the first and the plain ones. A *move* is a putt, or walking on to the n
   break a newer rule, and a tab can lose a finished hole that it hadn't yet saved. See Limits.
 - **At the browser's storage.** It's only tested that the lock keeps other tabs out between a read
   and its write, that the files and `round.allowances` read back as what was written, and that
-  putting them aside copies them all. A tab doesn't read again the earlier files that it already
+  putting them aside copies all it can. A tab doesn't read again the earlier files that it already
   has, of fifty holes each. The check before a save trusts its memory of those, so damage to one
   goes unnoticed until the next load. Page tests compare what's saved with a round that's played
   beside it. The scripts in test/ run a real Chromium, which they kill, take past hole 2,200, race
-  three tabs in, and give storage that's slow, shut or gives out partway.
+  three tabs in, and give storage that's slow, shut, stalled, damaged on disk or gives out partway.
 
 **Only tested:**
 
@@ -214,6 +247,10 @@ any but the first and the plain ones. A *move* is a putt, or walking on to the n
 - That a round with no stroke from sand has the course and stamps that it had before the allowance.
 - That the scorecard lists every finished match, latest first, and fits a window that's 1024 pixels
   wide or more.
+- That unsaved play brings the warning within ten seconds, and that "Ask to stop" tells the truth.
+- That a scroll, a pinch or a tap plays no stroke. The touches are emulated, and no pen is tried.
+- That in an upright window from 320 × 553 up, no caption covers the cup, flag or ball, or moves the
+  hole.
 - The rest of a sign's words, the words for stamps and results, each hole's par, the sums and the
   record on the scorecard, all that's drawn, the controls, and that the page walks on after each
   hole.
@@ -222,8 +259,8 @@ The sounds aren't tested.
 
 ## The code
 
-It's all in site/src, with each file's tests and styles beside it. sand.tests has the page's tests of
-the allowance for sand, and test/ has the scripts.
+It's all in site/src, with each file's tests and styles beside it. sand.tests, touch.tests and
+caption.tests have the page's tests of those things, and test/ has the scripts.
 
 | Part | Files |
 |-|-|
