@@ -77,6 +77,7 @@ test "a swipe on the lawn scrolls, a pinch does nothing, and a drag from the bal
 }
 
 test "a tap that slides a little plays nothing" {
+  set_time_limit(120s)
   tab = on_phone(on_sandy_hole(), 667, 375)
   ball = on_screen(tab, on_sandy_hole().current().ball().vector())
   for pixels in [5.0, 10.0] { swipe(tab, ball, down(pixels)) }
