@@ -1,6 +1,6 @@
 import test_tabs { BrowserTab, becomes_true, css, wait }
-import ./golfers { Style, holes_that_went }
-import ./player { resume, ball, caption, line_up, putt, start }
+import ./golfers { Style, round_that_went }
+import ./player { ball, caption, expect_in_window, is_warned, line_up, putt, resume, start }
 
 with test_tabs
 
@@ -54,8 +54,7 @@ test "the page fits a phone, and the notebook is a button away" {
 fn expect_clear_caption(tab: BrowserTab, width: Int, height: Int) {
   tab.resize(width, height)
   box = tab.bounding_box(css(".caption"))
-  expect box.x >= 0.0 and box.x + box.width <= F64(width)
-  expect box.y >= 0.0 and box.y + box.height <= F64(height)
+  expect_in_window(box, width, height)
   expect not tab.overflows_horizontally(css(".caption"))
   for part in ["#course", ".controls", ".scoreboard", ".contest", ".tools"] {
     expect not box.overlaps(tab.bounding_box(css(part)))
@@ -90,7 +89,7 @@ test "on any phone held sideways, the longest and shortest captions cover nothin
 
 test "on any phone held sideways, the caption that ends a match covers nothing" {
   set_time_limit(120s)
-  tab = resume(Round.from_holes(holes_that_went("rwww lll h .")) else panic("they're in order"))
+  tab = resume(round_that_went("rwww lll h ."))
   for _ in 0..8 { putt(tab, 180, 3) }
   expect_clear_caption_sideways(tab)
   expect caption(tab)
@@ -102,7 +101,7 @@ test "the round goes on when it can't be saved, and the player is told" {
   tab.set_storage_full(true)
   putt(tab, 0, 20)
   expect ball(tab) == "translate(240.0 419.0)"
-  expect tab.has_text(css("body"), "couldn't be saved")
+  expect is_warned(tab)
 }
 
 test "a damaged round is put aside, and the player is told" {

@@ -1,7 +1,7 @@
 // The caption in an upright window. app.tests has it on a phone that's held sideways.
 import test_tabs { BoundingBox, BrowserTab, css }
-import ./golfers { holes_that_went, played }
-import ./player { caption, putt, resume }
+import ./golfers { played, round_that_went }
+import ./player { caption, expect_in_window, putt, resume }
 import ./round { Round }
 
 with test_tabs
@@ -40,8 +40,7 @@ fn expect_clear_of_play(tab: BrowserTab) -> List<BoundingBox> {
     unit = plot.height / 760.0
     in_play = BoundingBox { ..plot, y: plot.y + 44.0 * unit, height: (690.0 - 44.0) * unit }
     expect not words.overlaps(in_play)
-    expect words.x >= 0.0 and words.x + words.width <= F64(width)
-    expect words.y >= 0.0 and words.y + words.height <= F64(height)
+    expect_in_window(words, width, height)
     expect not tab.overflows_horizontally(css(".caption"))
     places.push(plot)
   }
@@ -51,7 +50,7 @@ fn expect_clear_of_play(tab: BrowserTab) -> List<BoundingBox> {
 
 test "in any upright window, no caption is where a cup, flag or ball can be, or moves the hole" {
   set_time_limit(120s)
-  tab = resume(Round.from_holes(holes_that_went("rwww lll h .")) else panic("they're in order"))
+  tab = resume(round_that_went("rwww lll h ."))
   places = expect_clear_of_play(tab)
 
   putt(tab, -90, 20)

@@ -1,6 +1,6 @@
 import test_tabs { css, wait }
 import ./golfers { Style }
-import ./player { caption, putt, resume, saved, start }
+import ./player { caption, putt, resume, saved, scoreboard, start }
 
 with test_tabs
 
@@ -16,9 +16,7 @@ test "play runs on from a full card to a new one, in both of two tabs and after 
     wait(2s)
     playing.reload()
     expect saved(playing) == round
-    for tab in [playing, watching] {
-      expect tab.texts(css(".scoreboard dd"))[0] == "{round.holes.size} of ∞"
-    }
+    for tab in [playing, watching] { expect scoreboard(tab)[0] == "{round.holes.size} of ∞" }
   }
 
   expect playing.stored_file("round/1")?.text() == json.encode(Card { holes: round.holes[50..] })

@@ -1,7 +1,8 @@
 import test_tabs { becomes_true, css, role, wait }
-import ./golfers { Style, holes_that_went, played }
-import ./player { caption, line_up, play_first_hole, putt, resume, saved, standing, start }
-import ./round { Round }
+import ./golfers { Style, played, round_that_went }
+import ./player {
+  caption, line_up, play_first_hole, putt, resume, saved, scoreboard, standing, start,
+}
 
 with test_tabs
 
@@ -99,7 +100,7 @@ test "a match's result is called as its ninth hole ends, and its board stands be
 
   wait(4s)
   expect standing(tab) == "Match 2 All square"
-  expect tab.texts(css(".scoreboard dd")) == ["10 of ∞", "0 par 2", "+62"]
+  expect scoreboard(tab) == ["10 of ∞", "0 par 2", "+62"]
   expect tab.texts(css(".board"))
     == ["The greenskeeper wins match 1 by 9 to 0. Holes: 0 won, 9 lost and 0 halved"]
   (tenth, board) = (tab.bounding_box(css("#hole-10")), tab.bounding_box(css(".board")))
@@ -129,12 +130,12 @@ test "only a match's first tee gives a result, which is that of the match before
     ("wwww llll h  w.", ""),
     ("wwww llll h  wwww wlll h  .", "You win match 2 by 5 to 3. "),
   )
-  tab = resume(Round.from_holes(holes_that_went(script)) else panic("they're in order"))
+  tab = resume(round_that_went(script))
   expect caption(tab) == "{told}Hit that miss again for a hole in one."
 }
 
 test "a replay takes the caption from a match's result, and gives it back" {
-  tab = resume(Round.from_holes(holes_that_went("wwww wwww l  .")) else panic("they're in order"))
+  tab = resume(round_that_went("wwww wwww l  ."))
   tab.click(css("#hole-10 .miss button"))
   wait(100ms)
   expect caption(tab) == "Your miss from hole 1, stroke 1…"

@@ -2,7 +2,7 @@ import random
 import test_tabs { BrowserTab, css, wait }
 import ./golfers { Style }
 import ./notes
-import ./player { caption, line_up, putt, resume, saved, start }
+import ./player { caption, line_up, note_on, putt, resume, saved, scoreboard, start }
 import ./round { Round }
 
 with test_tabs
@@ -33,7 +33,7 @@ test "past the eighteenth hole, the page has saved every stroke that was played 
     // No claim says what's drawn, so each new sign and the last hole's score are read back.
     (played, next) = (round.holes[round.holes.size - 2], round.current())
     expect tab.texts(css("#hole-{played.number} .medal b")) == ["{played.score()}"]
-    expect tab.texts(css("#hole-{next.number} .words")) == notes.paragraphs(next).map(it => it.text)
+    expect note_on(tab, next.number) == notes.paragraphs(next).map(it => it.text)
   }
 }
 
@@ -50,7 +50,7 @@ test "a long round is carried on from where it was, and its score counts every h
     par += if hole.design.plan is :plain(_) { 2 } else { 3 }
   }
 
-  expect tab.texts(css(".scoreboard dd"))[2] == "+{strokes - par}"
+  expect scoreboard(tab)[2] == "+{strokes - par}"
   tab.click("Scorecard")
   expect tab.texts(css(".total")) == ["{strokes} strokes over 101 holes, against a par of {par}."]
 }
@@ -65,7 +65,7 @@ test "holes that are finished while the store is full are kept, and saved once t
   tab.set_storage_full(true)
   for _ in 0..2 { play_hole(tab, edit round) }
   expect saved(tab) == saved_before
-  expect tab.texts(css(".scoreboard dd"))[0] == "4 of ∞"
+  expect scoreboard(tab)[0] == "4 of ∞"
 
   tab.set_storage_full(false)
   play_hole(tab, edit round)
@@ -137,5 +137,5 @@ test "if the tab that ended a hole is closed, another walks on, and is then as q
 
   putt(other, -5, 52)
   wait(2s)
-  expect other.texts(css(".scoreboard dd"))[0] == "3 of ∞"
+  expect scoreboard(other)[0] == "3 of ∞"
 }

@@ -81,6 +81,10 @@ pub fn holes_that_went(script: Str) -> List<Hole> {
   holes
 }
 
+pub fn round_that_went(script: Str) -> Round {
+  Round.from_holes(holes_that_went(script)) else panic("only the last hole can be on the tee")
+}
+
 // It's one up on the tee of hole 2, which blocks leaving it short. 20° left at 45% finds the sand.
 pub fn on_sandy_hole() -> Round { played([(10, 25), (25, 15), (-40, 30)]) }
 

@@ -1,7 +1,6 @@
 import test_tabs { css, in_row, wait }
-import ./golfers { Style, holes_that_went, played }
+import ./golfers { Style, played, round_that_went }
 import ./player { line_up, play_first_hole, putt, resume, start }
-import ./round { Round }
 
 with test_tabs
 
@@ -59,7 +58,7 @@ test "a hole's name goes to it on either side of a match's board" {
 
 test "the scorecard lists finished matches, latest first, and the record over them" {
   script = "wwww llll h  rwww llll h  rrrr llll l  wwrr wwhh l  wwww wwww ."
-  tab = resume(Round.from_holes(holes_that_went(script)) else panic("they're in order"))
+  tab = resume(round_that_went(script))
   tab.click("Scorecard")
   expect tab.texts(css(".matches tbody tr")) == [
     "Match 4 6 1 2 2 You",
@@ -82,8 +81,7 @@ test "a match isn't on the scorecard until its last ball has stopped" {
 }
 
 test "the scorecard shows its longest stamps in full, and doesn't scroll sideways" {
-  holes = holes_that_went("lrwh wwww l  rwww llll h  .")
-  tab = resume(Round.from_holes(holes) else panic("they're in order"))
+  tab = resume(round_that_went("lrwh wwww l  rwww llll h  ."))
   tab.click("Scorecard")
   for (width, height) in [(1024, 768), (1366, 768), (1920, 1080)] {
     tab.resize(width, height)

@@ -3,29 +3,17 @@ import json
 import test_tabs { BrowserTab, css, wait }
 import ./golfers { in_older_form, in_sand_by_the_lake, on_sandy_hole, played, saved_sand }
 import ./physics { Shot }
-import ./player { caption, putt, resume, saved, stamps_on, standing, start, threat }
+import ./player {
+  caption, log_of, marks, note_on, putt, resume, saved, stamps_on, standing, start, threat,
+}
 import ./round { Round }
 
 with test_tabs
 
-// The log's rows for one hole, latest first.
-fn log_of(tab: BrowserTab, hole: Int) -> List<Text> {
-  tab.click("Scorecard")
-  tab.click("Stroke log")
-  rows = tab.texts(css("dialog tbody tr"))
-    .filter_map(it => it.strip_prefix("Hole {hole} ").map(row => "{row}"))
-  tab.click("Close")
-  rows
-}
-
-fn marks(tab: BrowserTab, habit: Str) -> Text { tab.texts(css(".{habit} b")).join("") }
-
-fn note_on(tab: BrowserTab, hole: Int) -> List<Text> { tab.texts(css("#hole-{hole} .words")) }
-
 test "a short stroke from sand catches nobody, after a reload and in a second tab too" {
   set_time_limit(120s)
   (playing, watching) = (resume(on_sandy_hole()), start())
-  expect standing(playing) == "Match 1 1 up" and marks(playing, "falls_short") == "2"
+  expect standing(playing) == "Match 1 1 up" and marks(playing, :falls_short) == "2"
   putt(playing, -20, 45)
   playing.reload()
   putt(playing, 0, 10)
@@ -62,7 +50,7 @@ test "the stroke into the sand is judged as any other, and those that stay there
   putt(tab, -25, 25)
   expect threat(tab) == "Caught on stroke 1"
   for _ in 0..2 { putt(tab, -25, 1) }
-  expect marks(tab, "falls_short") == "3" and tab.count(css(".falls_short .marked")) == 3
+  expect marks(tab, :falls_short) == "3" and tab.count(css(".falls_short .marked")) == 3
   expect log_of(tab, 2) == [
     "3 25° left 1% In the sand",
     "2 25° left 1% In the sand",
@@ -92,7 +80,7 @@ test "water catches a stroke from sand, and the next one is from sand again" {
   putt(tab, 10, 70)
   expect threat(tab) == "Caught on stroke 2"
   for (aim, power) in [(10, 45), (150, 15)] { putt(tab, aim, power) }
-  expect marks(tab, "hits_hard") == "2"
+  expect marks(tab, :hits_hard) == "2"
   expect log_of(tab, 2)[1..3]
     == ["3 10° right 45% On the green Banks right", "2 10° right 70% In the water Banks right"]
 
@@ -135,7 +123,7 @@ test "an older round keeps its stamps and signs, though its log now allows for s
 
 test "an older round's hole in play gets the allowance, even for a stroke that had caught" {
   tab = open_card(in_older_form(played([(-20, 45), (0, 10)], from: on_sandy_hole())))
-  expect threat(tab) == "Avoid Leaves it short" and marks(tab, "falls_short") == "2"
+  expect threat(tab) == "Avoid Leaves it short" and marks(tab, :falls_short) == "2"
   putt(tab, -5, 10)
   tab.reload()
   expect_par_won(tab)

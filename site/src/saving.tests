@@ -3,7 +3,7 @@ import test_tabs { BrowserTab, css, open_blank_tab, wait }
 import ./golfers { Style, saved_sand }
 import ./notes
 import ./physics { Shot }
-import ./player { caption, putt, resume, saved, start }
+import ./player { caption, is_warned, note_on, putt, resume, saved, scoreboard, start }
 
 with test_tabs
 
@@ -20,10 +20,6 @@ fn sixteen_taps() -> Round {
   round
 }
 
-fn scoreboard(tab: BrowserTab) -> List<Text> { tab.texts(css(".scoreboard dd")) }
-
-fn is_warned(tab: BrowserTab) -> Bool { tab.has_text(css("body"), "couldn't be saved") }
-
 fn resume_with_no_room(round: Round) -> BrowserTab {
   tab = open_blank_tab()
   tab.store(:local, "round", json.encode(round))
@@ -36,7 +32,7 @@ test "an earlier version's round carries over by itself, and play goes on from t
   var round = sixteen_taps()
   tab = resume(round)
   expect scoreboard(tab) == ["3 of ∞", "0 par 2", "+13"]
-  expect tab.texts(css("#hole-3 .words")) == notes.paragraphs(round.current()).map(it => it.text)
+  expect note_on(tab, 3) == notes.paragraphs(round.current()).map(it => it.text)
   expect saved(tab) == round and tab.stored(:local, "round") is none
 
   putt(tab, 180, 3)

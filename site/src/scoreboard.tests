@@ -1,20 +1,23 @@
 import test_tabs { css, wait }
 import ./golfers { on_flooded_hole }
-import ./player { caption, line_up, putt, resume, stamps_on, standing, start, threat }
+import ./player {
+  caption, expect_in_window, line_up, note_on, putt, resume, scoreboard, stamps_on, standing, start,
+  threat,
+}
 
 with test_tabs
 
 test "the round's score counts finished holes against their par, and not the one in play" {
   tab = start()
-  expect tab.texts(css(".scoreboard dd")) == ["1 of ∞", "0 par 3", "Even"]
+  expect scoreboard(tab) == ["1 of ∞", "0 par 3", "Even"]
   putt(tab, 22, 80)
-  expect tab.texts(css(".scoreboard dd")) == ["1 of ∞", "1 par 3", "−2"]
+  expect scoreboard(tab) == ["1 of ∞", "1 par 3", "−2"]
 
   wait(3s)
   for _ in 0..7 { putt(tab, 0, 1) }
-  expect tab.texts(css(".scoreboard dd")) == ["2 of ∞", "7 par 2", "−2"]
+  expect scoreboard(tab) == ["2 of ∞", "7 par 2", "−2"]
   putt(tab, 0, 1)
-  expect tab.texts(css(".scoreboard dd")) == ["2 of ∞", "9 par 2", "+5"]
+  expect scoreboard(tab) == ["2 of ∞", "9 par 2", "+5"]
 }
 
 test "each tee starts with the sliders back in the middle" {
@@ -44,8 +47,7 @@ test "the habit to avoid is named until the ball stops in the water, and the hol
   expect threat(tab) == "" and standing(tab) == "Match 1 All square"
   wait(2s)
   expect threat(tab) == "Avoid Banks left"
-  expect tab.texts(css("#hole-3 .words"))[0]
-    .starts_with("You banked left on 2 of your last 5 strokes")
+  expect note_on(tab, 3)[0].starts_with("You banked left on 2 of your last 5 strokes")
 }
 
 test "a hole that blocks nothing has no habit to avoid" {
@@ -62,8 +64,8 @@ test "the match and the habit stay in view on a phone, clear of the hole" {
       expect threat(tab) == said and not tab.overflows_horizontally(css(".contest"))
       for part in [".standing", ".threat"] {
         box = tab.bounding_box(css(part))
-        expect box.x >= 0.0 and box.x + box.width <= F64(width)
-        expect box.y >= 0.0 and box.y + box.height <= F64(height) and box.height > 10.0
+        expect_in_window(box, width, height)
+        expect box.height > 10.0
         for other in ["#course", ".caption", ".controls", ".scoreboard"] {
           expect not box.overlaps(tab.bounding_box(css(other)))
         }

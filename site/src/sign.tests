@@ -2,7 +2,9 @@ import json
 import test_tabs { BrowserTab, css, wait }
 import ./golfers { on_flooded_hole }
 import ./physics { Aim, Power }
-import ./player { caption, play_first_hole, putt, resume, stamps_on, standing, start, threat }
+import ./player {
+  caption, marks, note_on, play_first_hole, putt, resume, stamps_on, standing, start, threat,
+}
 import ./round { Round }
 
 with test_tabs
@@ -12,7 +14,7 @@ test "the note counts the habit, and names the favorite shot and the miss" {
   play_first_hole(tab)
   wait(5s)
   expect tab.texts(css("#hole-2 .sign header")) == ["Hole 2 · Par 3 Short Shrift"]
-  expect tab.texts(css("#hole-2 .words")) == [
+  expect note_on(tab, 2) == [
     "You left it short on 2 of your last 3 strokes, so I've laid sand across the green.",
     "Your shot from hole 1, stroke 2 now goes in the sand.",
     "On hole 1, stroke 1, you came up short. From this tee, that very shot drops.",
@@ -81,9 +83,9 @@ const saved_broken: [u8] = embed "saved_broken.json"
 
 test "an older round is stamped and forgiven from its log, and its signs keep their words" {
   tab = resume(json.decode<Round>(saved_broken))
-  expect standing(tab) == "Match 1 2 up" and tab.texts(css(".falls_short b")) == ["0"]
+  expect standing(tab) == "Match 1 2 up" and marks(tab, :falls_short) == "0"
   expect stamps_on(tab, 2) == ["Your hole", "Habit broken", "Miss redeemed"]
-  expect tab.texts(css("#hole-3 .words"))[0]
+  expect note_on(tab, 3)[0]
     == "You left it short on 2 of your last 4 strokes, so I've laid sand across the green."
 
   putt(tab, 0, 10)
@@ -92,11 +94,11 @@ test "an older round is stamped and forgiven from its log, and its signs keep th
   putt(tab, -5, 50)
   expect tab.texts(css("#hole-3 .medal")) == ["3 Par"]
   expect stamps_on(tab, 3) == ["Greenskeeper's hole", "Caught on stroke 1"]
-  expect standing(tab) == "Match 1 1 up" and tab.texts(css(".falls_short b")) == ["2"]
+  expect standing(tab) == "Match 1 1 up" and marks(tab, :falls_short) == "2"
 
   wait(2s)
   tab.reload()
-  note = tab.texts(css("#hole-4 .words"))
+  note = note_on(tab, 4)
   expect note[0]
     == "You left it short on 2 of your 3 strokes since hole 2, so I've laid sand across the green."
   expect note[1].starts_with("Your shot from hole 3,")
@@ -125,8 +127,8 @@ test "an ace on the flooded hole is conceded and forgiven, after a reload and in
 fn expect_left_bank_forgiven(tab: BrowserTab) {
   expect stamps_on(tab, 2) == ["Your hole", "Habit broken", "Miss redeemed"]
   expect standing(tab) == "Match 1 2 up" and threat(tab) == ""
-  expect tab.count(css(".banks_left .struck")) == 2 and tab.texts(css(".banks_left b")) == ["0"]
-  expect tab.texts(css("#hole-3 .words"))[..2] == [
+  expect tab.count(css(".banks_left .struck")) == 2 and marks(tab, :banks_left) == "0"
+  expect note_on(tab, 3)[..2] == [
     "I concede. You've broken the habit of banking left, and I've struck out its marks.",
     "I can't find a habit in your last strokes. Yet.",
   ]

@@ -1,6 +1,6 @@
 import test_tabs { BrowserTab, css, role, wait }
 import ./golfers { played }
-import ./player { ball, putt, resume, saved, start }
+import ./player { ball, putt, resume, saved, scoreboard, start }
 
 with test_tabs
 
@@ -79,7 +79,7 @@ test "asking to stop doesn't say that a refused round is saved, until it is" {
   wait(5s)
   expect fifth_reply(tab) == may_leave
   tab.reload()
-  expect tab.texts(css(".scoreboard dd")) == ["2 of ∞", "1 par 2", "+6"]
+  expect scoreboard(tab) == ["2 of ∞", "1 par 2", "+6"]
 }
 
 // After seven strokes, the next ends the hole, so that walking on may be all that's refused.
