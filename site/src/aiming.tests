@@ -39,24 +39,6 @@ test "a drag is called off by going back to its start, or by Escape" {
   expect ball(tab) == on_the_tee
 }
 
-test "an interrupted touch isn't a stroke, and a second finger calls the putt off" {
-  tab = start()
-  tab.finger_down(green(), 300.0, 400.0)
-  tab.finger_move(green(), 300.0, 480.0)
-  tab.cancel_touch()
-  wait(3s)
-  expect ball(tab) == on_the_tee
-
-  tab.finger_down(green(), 300.0, 400.0)
-  tab.finger_move(green(), 300.0, 440.0)
-  tab.finger_down(green(), 150.0, 200.0, finger: 2)
-  tab.finger_move(green(), 100.0, 300.0, finger: 2)
-  tab.finger_up(finger: 2)
-  tab.finger_up()
-  wait(3s)
-  expect ball(tab) == on_the_tee
-}
-
 test "a drag that starts while the ball rolls isn't a second stroke" {
   tab = start()
   pull_back(tab)

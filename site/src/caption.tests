@@ -1,7 +1,7 @@
-// The caption in an upright window. app.tests has it on a phone that's held sideways.
-import test_tabs { BoundingBox, BrowserTab, css }
-import ./golfers { played, round_that_went }
-import ./player { caption, expect_in_window, putt, resume }
+// Where the caption goes, in an upright window and on a phone that's held sideways.
+import test_tabs { BoundingBox, BrowserTab, becomes_true, css }
+import ./fixed_rounds { played, round_that_went }
+import ./player { caption, expect_in_window, play_first_hole, putt, resume, start }
 import ./round { Round }
 
 with test_tabs
@@ -73,4 +73,50 @@ test "the hole is in the same place, however wide the score above it" {
   }
 
   expect places[0] == places[1]
+}
+
+// The caption is all in the window, and covers neither the hole in play nor any control.
+fn expect_clear_caption(tab: BrowserTab, width: Int, height: Int) {
+  tab.resize(width, height)
+  box = tab.bounding_box(css(".caption"))
+  expect_in_window(box, width, height)
+  expect not tab.overflows_horizontally(css(".caption"))
+  for part in ["#course", ".controls", ".scoreboard", ".contest", ".tools"] {
+    expect not box.overlaps(tab.bounding_box(css(part)))
+  }
+}
+
+test "on a phone held sideways, a new player's caption doesn't hide the cup" {
+  (width, height) = each((568, 320), (667, 375), (932, 430))
+  tab = start()
+  expect_clear_caption(tab, width, height)
+  expect caption(tab) == "Drag back from anywhere on the green, and let go."
+}
+
+fn expect_clear_caption_sideways(tab: BrowserTab) {
+  for width in [568, 667, 759, 760, 844, 932] {
+    for height in [320, 375, 430] { expect_clear_caption(tab, width, height) }
+  }
+}
+
+test "on any phone held sideways, the longest and shortest captions cover nothing" {
+  set_time_limit(120s)
+  tab = start()
+  play_first_hole(tab)
+  longest = "Your favorite shot from hole 1, stroke 2… In the sand."
+  expect becomes_true(10s, () => caption(tab) == longest)
+  expect_clear_caption_sideways(tab)
+
+  putt(tab, 180, 1)
+  expect caption(tab) == "Stroke 2."
+  expect_clear_caption_sideways(tab)
+}
+
+test "on any phone held sideways, the caption that ends a match covers nothing" {
+  set_time_limit(120s)
+  tab = resume(round_that_went("rwww lll h ."))
+  for _ in 0..8 { putt(tab, 180, 3) }
+  expect_clear_caption_sideways(tab)
+  expect caption(tab)
+    == "Picked up. Greenskeeper's hole. You win match 1 by 4 to 4, with a miss redeemed. The greenskeeper is taking notes…"
 }

@@ -1,4 +1,4 @@
-import ./golfers { on_flooded_hole, played }
+import ./fixed_rounds { on_flooded_hole, played }
 import ./physics { Aim, Power }
 
 fn on_hole_two(shots: [(Aim, Power)]) -> Hole { played(shots, from: on_flooded_hole()).holes[1] }

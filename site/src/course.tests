@@ -1,5 +1,6 @@
 import test_tabs { becomes_true, css, role, wait }
-import ./golfers { Style, played, round_that_went }
+import ./fixed_rounds { played, round_that_went }
+import ./golfers { Style }
 import ./player {
   caption, line_up, play_first_hole, putt, resume, saved, scoreboard, standing, start,
 }

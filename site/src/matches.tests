@@ -1,4 +1,4 @@
-import ./golfers { holes_that_went }
+import ./fixed_rounds { holes_that_went }
 import ./words
 
 test "a match counts its own finished holes, and starts again after nine" {

@@ -1,5 +1,5 @@
 import test_tabs { BrowserTab, css, wait }
-import ./golfers { on_flooded_hole }
+import ./fixed_rounds { on_flooded_hole }
 import ./player { line_up, putt, resume, standing, start }
 
 with test_tabs

@@ -1,5 +1,6 @@
 import test_tabs { css, in_row, wait }
-import ./golfers { Style, played, round_that_went }
+import ./fixed_rounds { played, round_that_went }
+import ./golfers { Style }
 import ./player { line_up, play_first_hole, putt, resume, start }
 
 with test_tabs

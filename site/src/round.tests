@@ -1,5 +1,7 @@
 import ./builder { has_straight_ace }
-import ./golfers { Style, in_older_form, in_sand_by_the_lake, on_sandy_hole, played, saved_sand }
+import ./fixed_rounds { in_sand_by_the_lake, on_sandy_hole, played }
+import ./golfers { Style }
+import ./older_saves { in_older_form, saved_hazards, saved_rewarding, saved_round, saved_sand }
 import ./physics { Aim, Power, most_steps }
 import ./samples { at }
 import ./words
@@ -218,11 +220,6 @@ test "with no stroke from sand, a round that breaks habits has the course and st
     and checksum_of(in_older_form(round) + stamps.join(",")) == checksum
 }
 
-const saved_round: [u8] = embed "saved_round.json"
-
-// That one only has flooded rails. This has a lake, sand across the green and a windmill.
-const saved_hazards: [u8] = embed "saved_hazards.json"
-
 test "a round that the first version saved is still read, and its strokes still roll the same" {
   (saved, holes) = each((saved_round, 7), (saved_hazards, 5))
   round = json.decode<Round>(saved)
@@ -233,8 +230,6 @@ test "a round that the first version saved is still read, and its strokes still 
     }
   }
 }
-
-const saved_rewarding: [u8] = embed "saved_rewarding.json"
 
 test "a saved round is still read if it has a hole that gives an ace for the blocked habit" {
   design = json.decode<Round>(saved_rewarding).current().design

@@ -1,7 +1,8 @@
 // The allowance for sand, as the player sees it.
 import json
 import test_tabs { BrowserTab, css, wait }
-import ./golfers { in_older_form, in_sand_by_the_lake, on_sandy_hole, played, saved_sand }
+import ./fixed_rounds { in_sand_by_the_lake, on_sandy_hole, played }
+import ./older_saves { in_older_form, saved_sand }
 import ./physics { Shot }
 import ./player {
   caption, log_of, marks, note_on, putt, resume, saved, stamps_on, standing, start, threat,

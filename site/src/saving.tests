@@ -1,24 +1,18 @@
 import json
-import test_tabs { BrowserTab, css, open_blank_tab, wait }
-import ./golfers { Style, saved_sand }
+import test_tabs { BrowserTab, open_blank_tab, wait }
+import ./fixed_rounds { played }
+import ./golfers { Style }
 import ./notes
+import ./older_saves { saved_sand }
 import ./physics { Shot }
-import ./player { caption, is_warned, note_on, putt, resume, saved, scoreboard, start }
+import ./player { ball, caption, is_warned, note_on, putt, resume, saved, scoreboard, start }
 
 with test_tabs
 
 const tap_back = Shot { aim: 180, power: 3 }
 
 // It stands on hole 3, at +13.
-fn sixteen_taps() -> Round {
-  var round = Round()
-  for _ in 0..16 {
-    _ = round.play(tap_back)
-    round.walk_on()
-  }
-
-  round
-}
+fn sixteen_taps() -> Round { played(List.filled(16, (180, 3))) }
 
 fn resume_with_no_room(round: Round) -> BrowserTab {
   tab = open_blank_tab()
@@ -80,6 +74,14 @@ test "an earlier version's round never replaces later play" {
   expect scoreboard(tab) == ["3 of ∞", "1 par 2", "+13"] and saved(tab) == round
 }
 
+test "the round goes on when it can't be saved, and the player is told" {
+  tab = start()
+  tab.set_storage_full(true)
+  putt(tab, 0, 20)
+  expect ball(tab) == "translate(240.0 419.0)"
+  expect is_warned(tab)
+}
+
 test "a refused save is made once there's room, without another move" {
   tab = start()
   tab.set_storage_full(true)
@@ -104,6 +106,16 @@ test "a warning that's dismissed stays away until saving has worked and failed a
   tab.set_storage_full(true)
   putt(tab, 180, 3)
   expect is_warned(tab)
+}
+
+test "a damaged round is put aside, and the player is told" {
+  tab = start()
+  tab.store(:local, "round", `{"holes":[]}`)
+  tab.reload()
+  expect caption(tab) == "Your saved round couldn't be read, so this is a new one."
+  putt(tab, 0, 20)
+  expect caption(tab) == "Stroke 2."
+  expect tab.stored(:local, "round.unread") == `{"holes":[]}`
 }
 
 test "damaged cards are put aside at the first stroke, and the player is told" {

@@ -1,5 +1,5 @@
 import test_tabs { css, wait }
-import ./golfers { on_flooded_hole }
+import ./fixed_rounds { on_flooded_hole }
 import ./player {
   caption, expect_in_window, line_up, note_on, putt, resume, scoreboard, stamps_on, standing, start,
   threat,

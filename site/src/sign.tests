@@ -1,6 +1,7 @@
 import json
 import test_tabs { BrowserTab, css, wait }
-import ./golfers { on_flooded_hole }
+import ./fixed_rounds { on_flooded_hole }
+import ./older_saves { saved_broken }
 import ./physics { Aim, Power }
 import ./player {
   caption, marks, note_on, play_first_hole, putt, resume, stamps_on, standing, start, threat,
@@ -76,10 +77,6 @@ test "a finished hole's sign is stamped, and the caption says whose it is" {
   expect caption(tab) == "{said} The greenskeeper is taking notes…"
   expect stamps_on(tab, 2) == stamped and stamps_on(tab, 1) == ["Your hole"]
 }
-
-// The page saved this before it forgave anything. Hole 2 was aced, and hole 3 blocks the same
-// habit.
-const saved_broken: [u8] = embed "saved_broken.json"
 
 test "an older round is stamped and forgiven from its log, and its signs keep their words" {
   tab = resume(json.decode<Round>(saved_broken))

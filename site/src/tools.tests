@@ -1,5 +1,5 @@
 import test_tabs { BrowserTab, css, role, wait }
-import ./golfers { played }
+import ./fixed_rounds { played }
 import ./player { ball, putt, resume, saved, scoreboard, start }
 
 with test_tabs

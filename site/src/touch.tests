@@ -1,10 +1,10 @@
 // Fingers on a phone. aiming.tests has the mouse, the keys and the sliders.
-import test_tabs { BrowserTab, css, wait }
+import test_tabs { BrowserTab, css, role, wait }
+import ./fixed_rounds { on_flooded_hole, on_sandy_hole }
 import ./geometry { Vector }
-import ./golfers { on_flooded_hole, on_sandy_hole }
 import ./layout { Rail }
 import ./physics { Shot }
-import ./player { caption, resume, saved, threat }
+import ./player { caption, resume, saved, start, threat }
 import ./round { Round }
 
 with test_tabs
@@ -74,6 +74,24 @@ test "a swipe on the lawn scrolls, a pinch does nothing, and a drag from the bal
 
   expect not swipe(tab, ball, down(60.0))
   expect shots(tab).map(it => it.aim) == [0]
+}
+
+test "an interrupted touch isn't a stroke, and a second finger calls the putt off" {
+  (tab, green) = (start(), role(:img, "Hole 1"))
+  tab.finger_down(green, 300.0, 400.0)
+  tab.finger_move(green, 300.0, 480.0)
+  tab.cancel_touch()
+  wait(3s)
+  expect player.ball(tab) == "translate(240.0 620.0)"
+
+  tab.finger_down(green, 300.0, 400.0)
+  tab.finger_move(green, 300.0, 440.0)
+  tab.finger_down(green, 150.0, 200.0, finger: 2)
+  tab.finger_move(green, 100.0, 300.0, finger: 2)
+  tab.finger_up(finger: 2)
+  tab.finger_up()
+  wait(3s)
+  expect player.ball(tab) == "translate(240.0 620.0)"
 }
 
 test "a tap that slides a little plays nothing" {
