@@ -3,6 +3,7 @@
 import assert from "node:assert/strict"
 import { setTimeout as sleep } from "node:timers/promises"
 import { test } from "./support/chromium.mjs"
+import { faults } from "./support/faults.mjs"
 import { holdUpStorage, isWarned, putt, ready, scoreboard } from "./support/player.mjs"
 
 await test("three tabs putt before any has saved, and every stroke counts", async browser => {
@@ -17,17 +18,13 @@ await test("three tabs putt before any has saved, and every stroke counts", asyn
 })
 
 await test("a tab that was refused doesn't save over another's finished hole", async browser => {
-  const refused = await browser.open("/", () => {
-    const put = IDBObjectStore.prototype.put
-    window.makeRoom = () => { IDBObjectStore.prototype.put = put }
-    IDBObjectStore.prototype.put = () => { throw new DOMException("", "QuotaExceededError") }
-  })
+  const refused = await browser.open("/", faults["there's no room"])
   for (const [aim, power] of [[-12, 45], [62, 5], [62, 10], [180, 1]]) await putt(refused, aim, power)
 
   const other = await browser.open()
   await putt(other, 22, 80)
   await ready(other)
-  await refused.run(() => window.makeRoom())
+  await refused.run(() => window.mend())
   await putt(refused, 180, 1)
   await sleep(3000)
 
