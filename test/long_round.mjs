@@ -28,8 +28,7 @@ await test("a round that has filled local storage goes on being saved", async br
   assert.equal(await tab.run(textOf, ".record"), "Your record: 0 won, 244 lost and 0 halved.")
 
   // Here the scorecard has its widest hole numbers, and real scrollbars take up room.
-  const screen = { width: 1024, height: 768, deviceScaleFactor: 1, mobile: false }
-  await tab.send("Emulation.setDeviceMetricsOverride", screen)
+  await tab.resize(1024, 768)
   await tab.run(() => { document.querySelector(".data-table").scrollTop = 1e6 })
   await tab.until(() => document.querySelector("dialog").innerText.includes("Hole 2201"))
   assert(await tab.run(() => {

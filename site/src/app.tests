@@ -1,8 +1,30 @@
 import test_tabs { css, wait }
 import ./golfers { Style }
-import ./player { ball, caption, line_up, putt, resume, start }
+import ./player {
+  ball, caption, line_up, note_on, putt, resume, scoreboard, stamps_on, standing, start,
+}
 
 with test_tabs
+
+test "the example in README.md goes as it says" {
+  set_time_limit(120s)
+  tab = start()
+  for (aim, power) in [(-30, 50), (-90, 20), (45, 20)] { putt(tab, aim, power) }
+  expect tab.texts(css("#hole-1 .medal")) == ["3 Par"]
+
+  wait(2s)
+  expect tab.texts(css("#hole-2 .sign header")) == ["Hole 2 · Par 3 Nothing Left"]
+  expect note_on(tab, 2) == [
+    "You banked left on 2 of your last 3 strokes, so I've flooded the left rail.",
+    "Your shot from hole 1, stroke 2 now goes for a swim.",
+    "On hole 1, stroke 1, you missed the cup. From this tee, that very shot drops.",
+  ]
+
+  putt(tab, -30, 50)
+  expect tab.texts(css("#hole-2 .medal")) == ["1 Hole in one"]
+  expect stamps_on(tab, 2) == ["Your hole", "Habit broken", "Miss redeemed"]
+  expect scoreboard(tab)[2] == "−2" and standing(tab) == "Match 1 2 up"
+}
 
 test "a putt rolls the ball as far as its power says" {
   tab = start()

@@ -90,6 +90,18 @@ test "the map walks up to a new hole" {
   expect tab.bounding_box(css("#hole-2")).y == 0.0
 }
 
+test "with reduced motion, the map is at a new hole as soon as it appears" {
+  tab = start()
+  tab.resize(1366, 768)
+  tab.set_reduced_motion(true)
+  putt(tab, 22, 80)
+  expect becomes_true(3s, () => tab.count(css("#hole-2")) == 1)
+  for _ in 0..6 {
+    expect tab.bounding_box(css("#hole-2")).y == 0.0
+    wait(200ms)
+  }
+}
+
 test "a match's result is called as its ninth hole ends, and its board stands before the tenth" {
   set_time_limit(120s)
   tab = resume(played(List.filled(71, (180, 3))))

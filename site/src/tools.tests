@@ -24,6 +24,23 @@ test "asking to stop gets a new excuse each time, and the round goes on" {
   expect ball(tab) == "translate(240.0 419.0)"
 }
 
+test "the excuses come round again after the fifth" {
+  tab = start()
+  for reply in [
+    "The desk says that stopping is a matter for the committee.",
+    "The committee is out on the course. They teed off in 1974.",
+    "There's a form for that. It's kept just past the last hole.",
+    "The greenskeeper has already ordered the turf for the next one.",
+    may_leave,
+    "The desk says that stopping is a matter for the committee.",
+  ] {
+    expect not tab.is_visible(reply)
+    tab.click("Ask to stop")
+    expect tab.is_visible(reply)
+    wait(6s)
+  }
+}
+
 test "muting is remembered" {
   tab = start()
   tab.click("Mute")

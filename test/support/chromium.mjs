@@ -119,6 +119,11 @@ class Tab {
     return this.send("Page.navigate", { url: origin + path })
   }
 
+  resize(width, height) {
+    const screen = { width, height, deviceScaleFactor: 1, mobile: false }
+    return this.send("Emulation.setDeviceMetricsOverride", screen)
+  }
+
   // Runs a function in the page.
   async run(code, ...args) {
     const request = { expression: call(code, args), awaitPromise: true, returnByValue: true }
