@@ -79,7 +79,7 @@ pub fn Design.tailored(layout: Layout, brief: Brief) -> Design? {
 
   if not brief.miss.is_miss() or replay(layout, brief.miss).ending != :holed { return none }
   if brief.block is some(block) {
-    if not is_caught(replay(layout, block.favorite)) { return none }
+    if not ends_in_hazard(replay(layout, block.favorite)) { return none }
     if not is_remedied(layout, block.habit) or rewards_habit(layout, brief) { return none }
   }
 
@@ -91,7 +91,7 @@ pub fn Design.conceding(self, habit: Habit?) -> Design { Design { ..self, conced
 // Plays an earlier stroke's aim and power from another hole's tee.
 pub fn replay(layout: Layout, stroke: Stroke) -> Roll { roll(layout, layout.tee, stroke.shot) }
 
-pub fn is_caught(rolled: Roll) -> Bool { rolled.ending is :water | :sand }
+pub fn ends_in_hazard(rolled: Roll) -> Bool { rolled.ending is :water | :sand }
 
 // The obvious shot from the tee, which is straight at the cup with a little to spare.
 pub fn shot_at_flag(layout: Layout) -> Shot {

@@ -22,7 +22,7 @@ test "a layout is refused if the miss still misses, or never was a miss" {
   expect Design.tailored(box(), Brief { miss: stroke_in_box(0, 45), block: none }) is none
 }
 
-test "a layout is refused unless it catches the favorite shot" {
+test "a layout is refused unless it traps the favorite shot" {
   // It banked left from beside the rail, but from the tee it stops short of the canal.
   favorite = stroke_in_box(-60, 10, from: at(30, 570))
   brief = Brief { miss: miss(), block: Block { ..left_bank(), favorite } }
@@ -32,10 +32,10 @@ test "a layout is refused unless it catches the favorite shot" {
     is not none
 }
 
-test "a layout is refused if it catches the favorite shot, but hasn't the habit's own hazard" {
+test "a layout is refused if it traps the favorite shot, but hasn't the habit's own hazard" {
   brief = Brief { miss: miss(), block: left_bank() }
   pond = box(pieces: [Piece.round(:water, at(100, 450), 30)])
-  expect is_caught(replay(pond, left_bank().favorite)) and Design.tailored(pond, brief) is none
+  expect ends_in_hazard(replay(pond, left_bank().favorite)) and Design.tailored(pond, brief) is none
   expect Design.tailored(box(pieces: [canal()]), brief) is not none
 }
 

@@ -1,7 +1,7 @@
 // Blocks a habit. Each habit has a hazard of its own, which is in the way of any shot of that kind,
 // and the favorite shot gets a pond or a bunker too if it would slip past.
 import random { Rng }
-import ./design { is_caught, replay }
+import ./design { ends_in_hazard, replay }
 import ./geometry { Point, Segment, Vector }
 import ./habits { Habit }
 import ./layout { Kind, Layout, Piece, Side, plot_width }
@@ -48,7 +48,7 @@ fn band(kind: Kind, y: Int, radius: Int, edit rng: Rng) -> Piece {
 // Makes sure that the favorite shot ends in a hazard. A timid one dies in sand, and the rest drown.
 pub fn trap(take layout: Layout, habit: Habit, favorite: Stroke, edit rng: Rng) -> Layout? {
   trial = replay(layout, favorite)
-  if is_caught(trial) { return layout }
+  if ends_in_hazard(trial) { return layout }
 
   last_step = trial.path.size - 1
   is_sand = habit == :falls_short or rng.chance(0.15)

@@ -48,8 +48,8 @@ test "a player who aims at the flag finds a windmill in the way" {
   expect line.distance_to(windmill.from.vector()) < 1.0
 }
 
-test "the favorite shot is caught even if it's on the same line as the miss" {
+test "the favorite shot is trapped even if it's on the same line as the miss" {
   power: Power = each(20, 90)
   layout = blocking(if power == 20 { :falls_short } else { :hits_hard }, 14, power, each(1..=3))
-  expect is_caught(roll(layout, layout.tee, Shot { aim: 14, power }))
+  expect ends_in_hazard(roll(layout, layout.tee, Shot { aim: 14, power }))
 }

@@ -158,7 +158,7 @@ fn about_habit(layout: Layout, chosen: Block?) -> List<Paragraph> {
 
   fate = if replay(layout, block.favorite).ending == :water { "for a swim" } else { "in the sand" }
   [
-    Paragraph { text: "You {charge(block.habit)} on {count}, so {sentence(block.habit)}." },
+    Paragraph { text: "You {charge(block.habit)} on {count}, so {remedy(block.habit)}." },
     Paragraph {
       text: "Your shot from {words.stroke_name(block.favorite)} now goes {fate}.",
       exhibit: Exhibit { role: :favorite, stroke: block.favorite },
@@ -174,7 +174,7 @@ table charge(habit: Habit) -> Str {
   :goes_straight => "aimed straight at the flag"
 }
 
-table sentence(habit: Habit) -> Str {
+table remedy(habit: Habit) -> Str {
   :banks_left    => "I've flooded the left rail"
   :banks_right   => "I've flooded the right rail"
   :hits_hard     => "I've dug a lake behind the cup"

@@ -25,7 +25,7 @@ test "whatever a note says was built is there on the hole" {
 }
 
 test "each charge goes with its own remedy" {
-  expect Habit.all.map(habit => "{charge(habit)}: {sentence(habit)}") == [
+  expect Habit.all.map(habit => "{charge(habit)}: {remedy(habit)}") == [
     "banked left: I've flooded the left rail",
     "banked right: I've flooded the right rail",
     "hit too hard: I've dug a lake behind the cup",

@@ -49,7 +49,7 @@ fn hole_row(hole: Hole) -> HoleRow? {
   HoleRow {
     hole: hole.number,
     name: notes.title(hole),
-    blocked: hole.design.brief()?.block?.habit.label else "Nothing",
+    blocked: hole.design.blocked_habit()?.label else "Nothing",
     par: hole.design.par(),
     score: hole.score(),
     stamps: words.stamp_labels(stamps).join(", "),

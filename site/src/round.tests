@@ -104,7 +104,7 @@ test "each golfer's own habit is the one that's blocked most" {
     (Style.lefty, Habit.banks_left),
     (Style.righty, Habit.banks_right),
   )
-  blocked = style.play(20, pull: 10.0).holes.filter_map(hole => hole.design.brief()?.block?.habit)
+  blocked = style.play(20, pull: 10.0).holes.filter_map(hole => hole.design.blocked_habit())
   expect Habit.all.max_by(it => blocked.count(other => other == it)) == habit
 }
 
