@@ -7,6 +7,7 @@
   --radius: 10px;
 
   --club: #14382b;
+  --sheer-club: #14382be6;
   --cream: #fbf4e2;
   --faded: #a9c4b3;
   --ink: #2c2a20;
@@ -36,22 +37,6 @@
 
 .club > header { grid-area: header; padding: 20px 20px 14px; color: var(--cream) }
 .club > aside { grid-area: notebook; overflow: auto; padding: 4px 20px }
-
-.caption {
-  grid-area: course;
-  place-self: end center;
-  z-index: 1;
-  max-width: calc(100% - 24px);
-  margin: 0 0 10px;
-  padding: 7px 16px;
-  border-radius: 18px;
-  background: #14382be6;
-  color: var(--cream);
-  text-align: center;
-  pointer-events: none;
-}
-
-.caption:empty { opacity: 0 }
 
 .loading { grid-area: course; display: grid; gap: 12px; place-content: center; justify-items: center; padding: 20px; background: var(--summer); color: var(--club); text-align: center }
 .loading p { margin: 0 }
@@ -83,16 +68,30 @@
   .club h1 { margin: 0; font-size: min(1.05rem, 13cqw) }
 }
 
-/* Here each sign is below its hole, so the caption moves out of its way. */
-@media (width < 1050px) {
-  .caption { place-self: start center; margin-top: 6px; padding: 4px 12px; font-size: 0.82rem }
+/* The caption has four places, below, and any window matches just one of them. */
+.caption { z-index: 1; color: var(--cream); text-align: center; pointer-events: none }
+.caption:empty { opacity: 0 }
+
+/* In a wide window, it's at the foot of the map. */
+@media (width >= 1050px) and (height >= 560px) {
+  .caption { grid-area: course; place-self: end center; max-width: calc(100% - 24px); margin: 0 0 10px; padding: 7px 16px; border-radius: 18px; background: var(--sheer-club) }
 }
 
-/* Upright, it has a strip of two lines above the map, whatever it says. A third line hangs over the
-   lawn, and ends above any flag. */
+/* In a narrower one, each sign is below its hole, so the caption is at the top of the map. */
+@media (width < 1050px) and (height >= 560px) and (orientation: landscape) {
+  .caption { grid-area: course; place-self: start center; max-width: calc(100% - 24px); margin: 6px 0 10px; padding: 4px 12px; border-radius: 18px; background: var(--sheer-club); font-size: 0.82rem }
+}
+
+/* If that's upright, it has a strip of two lines above the map, whatever it says. A third line hangs
+   over the lawn, and ends above any flag. */
 @media (width < 1050px) and (orientation: portrait) {
   .club { --caption-strip: 2.25rem }
-  .caption { place-self: start stretch; align-content: center; max-width: none; min-height: var(--caption-strip); margin: 0; padding: 0 6px 3px; border-radius: 0; background: var(--club); line-height: 1.15 }
+  .caption { grid-area: course; place-self: start stretch; align-content: center; min-height: var(--caption-strip); margin: 0; padding: 0 6px 3px; background: var(--club); font-size: 0.82rem; line-height: 1.15 }
+}
+
+/* On a phone held sideways the hole fills the map, so the caption takes the notebook's place. */
+@media (height < 560px) and (orientation: landscape) {
+  .caption { grid-area: notebook; place-self: center; max-width: calc(100% - 24px); margin: 0; padding: 0 8px; border-radius: 18px; background: var(--sheer-club); font-size: 0.95rem }
 }
 
 @media (prefers-reduced-motion: reduce) {
@@ -102,9 +101,7 @@
 /* A toast stays clear of the clubhouse's buttons. */
 .toasts { --toasts-inset: auto 20px 84px auto }
 
-/* On a phone held sideways the hole fills the map, so the caption takes the notebook's place. */
 @media (height < 560px) and (orientation: landscape) {
-  .caption { grid-area: notebook; place-self: center; margin: 0; padding: 0 8px; font-size: 0.95rem }
   .toasts { --toasts-inset: 8px 20px auto auto }
 }
 
