@@ -9,25 +9,21 @@ import ./matches
 import ./physics { Shot, roll }
 import ./stroke { Stroke }
 
+// The claims on its methods are grouped under the names that README.md gives their rules.
 pub type Round { pub readonly holes: List<Hole> }
   claim @holes.size > 0
   claim every i, hole in @holes { hole.number == i + 1 and hole.strokes.size <= most_strokes }
   claim every i in 0..@holes.size - 1 { @holes[i].is_finished() }
-  // No hole is ever removed or redesigned, and a finished one keeps its strokes and so its score.
+
+  // ---- Finished holes never change ----
+  // No hole is ever removed or redesigned, and a finished one stays just as it is. Its score and
+  // par are worked out from it alone, so they stay too.
   claim every method {
     @holes.size >= (old @holes).size and every i, hole in old @holes {
       @holes[i].design == hole.design and (if hole.is_finished() { @holes[i] == hole })
     }
   }
-  // So nobody who comes back to a finished hole finds another score or par on it.
-  claim every method {
-    every i, hole in old @holes {
-      if hole.is_finished() {
-        @holes[i].score() == hole.score() and @holes[i].design.par() == hole.design.par()
-      }
-    }
-  }
-  // Or other stamps, or another score for its match as far as that hole.
+  // Nor does later play reach its stamps, or its match's score as far as that hole.
   claim every method {
     every i, hole in old @holes {
       if hole.is_finished() {
@@ -36,11 +32,13 @@ pub type Round { pub readonly holes: List<Hole> }
       }
     }
   }
-  // Nor is a stroke ever taken back, even on the hole that's in play.
+
+  // ---- The log says what happened ----
+  // No stroke is ever taken back, even on the hole that's in play.
   claim every method {
     every i, hole in old @holes { @holes[i].strokes.starts_with(hole.strokes) }
   }
-  // Whichever move adds a stroke, the log says what happened. A new hole has no strokes.
+  // Whichever move adds a stroke, it's logged truly. A new hole has no strokes.
   claim every method {
     every i, hole in @holes {
       if (old @holes).get(i) is some(before) {
@@ -50,58 +48,27 @@ pub type Round { pub readonly holes: List<Hole> }
       }
     }
   }
-  // A new hole only cites what was already in the log.
+
+  // ---- The greenskeeper cites only what's in the log ----
+  // That's the log as it stood before the new hole.
   claim every method {
     every i in (old @holes).size..@holes.size {
       is_honest(@holes[i].design.plan, (old self).log(), pardons_after(old @holes))
     }
   }
-  // Once a habit is broken, nothing up to the end of that hole is cited or trapped for it again.
-  claim every method {
-    every i in (old @holes).size..@holes.size {
-      if @holes[i].design.plan is :tailored(brief) and brief.block is some(block) {
-        every hole in old @holes {
-          if was_broken(block.habit, hole) {
-            block.favorite.hole > hole.number
-              and every stroke in block.evidence { stroke.hole > hole.number }
-          }
-        }
-      }
-    }
-  }
-  // The power of a stroke from sand is never cited or trapped.
-  claim every method {
-    every i in (old @holes).size..@holes.size {
-      if @holes[i].design.plan is :tailored(brief) and brief.block is some(block) {
-        if block.habit is :hits_hard | :falls_short {
-          not block.favorite.is_from_sand
-            and every stroke in block.evidence { not stroke.is_from_sand }
-        }
-      }
-    }
-  }
-  // Nor does it catch anyone, whether or not the hole then ends.
-  claim every method {
-    every i, before in old @holes {
-      if not before.is_finished() { not is_caught_for_sand(@holes[i]) }
-    }
-  }
-  // A new hole concedes a habit just when the one before broke it.
-  claim every method {
-    every i in (old @holes).size..@holes.size {
-      every habit: Habit {
-        (@holes[i].design.conceded == some(habit)) == was_broken(habit, @holes[i - 1])
-      }
-    }
-  }
-  // A new hole doesn't hand out an ace for the habit that its sign says is blocked.
+
+  // ---- The two likeliest aces don't reward the blocked habit ----
+  // Those are the chosen miss and the obvious shot. That the miss drops, and the habit is blocked,
+  // are Design's own claims.
   claim every method {
     every i in (old @holes).size..@holes.size {
       design = @holes[i].design
       if design.plan is :tailored(brief) { not rewards_habit(design.layout, brief) }
     }
   }
-  // A miss gets one hole, however long ago that was.
+
+  // ---- A miss gets one hole ----
+  // No new hole is for a miss that has had one, however long ago that was.
   claim every method {
     every i in (old @holes).size..@holes.size {
       if @holes[i].design.plan is :tailored(brief) { not is_spent(brief.miss, @holes[..i]) }
@@ -125,6 +92,48 @@ pub type Round { pub readonly holes: List<Hole> }
         and (plan == :plain(:no_miss)) == every stroke in (old self).log() {
           stroke.ending == :holed or is_spent(stroke, @holes[..i])
         }
+    }
+  }
+
+  // ---- A broken habit is forgiven ----
+  // Nothing up to the end of the hole that broke it is cited or trapped for it again.
+  claim every method {
+    every i in (old @holes).size..@holes.size {
+      if @holes[i].design.plan is :tailored(brief) and brief.block is some(block) {
+        every hole in old @holes {
+          if was_broken(block.habit, hole) {
+            block.favorite.hole > hole.number
+              and every stroke in block.evidence { stroke.hole > hole.number }
+          }
+        }
+      }
+    }
+  }
+  // A new hole concedes a habit just when the one before broke it.
+  claim every method {
+    every i in (old @holes).size..@holes.size {
+      every habit: Habit {
+        (@holes[i].design.conceded == some(habit)) == was_broken(habit, @holes[i - 1])
+      }
+    }
+  }
+
+  // ---- The power of a stroke from sand isn't held against you ----
+  // No new hole cites or traps it.
+  claim every method {
+    every i in (old @holes).size..@holes.size {
+      if @holes[i].design.plan is :tailored(brief) and brief.block is some(block) {
+        if block.habit is :hits_hard | :falls_short {
+          not block.favorite.is_from_sand
+            and every stroke in block.evidence { not stroke.is_from_sand }
+        }
+      }
+    }
+  }
+  // Nor does it catch anyone, whether or not the hole then ends.
+  claim every method {
+    every i, before in old @holes {
+      if not before.is_finished() { not is_caught_for_sand(@holes[i]) }
     }
   }
 
@@ -175,7 +184,7 @@ pub fn Round.continues(self, earlier: Round) -> Bool {
     == (@holes.size >= earlier.holes.size and every i, hole in earlier.holes {
       @holes[i].design == hole.design
         and @holes[i].strokes.starts_with(hole.strokes)
-        and (if hole.is_finished() { @holes[i] == hole and @holes[i].score() == hole.score() })
+        and (if hole.is_finished() { @holes[i] == hole })
     })
 
   last = earlier.current()
