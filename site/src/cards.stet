@@ -2,16 +2,15 @@
 // device. A stroke rewrites only the last card, however long the round has grown.
 import browser
 import json { Json }
+import ./formats { Card }
 import ./hole { Hole }
+import ./older_holes { needs_allowance_noted }
 import ./round { Round }
 
 pub const folder = "round/"
 
 // Every card but the last is full, so saved rounds couldn't be read if this changed.
 pub const holes_per_card = 50
-
-data Card { holes: List<Hole> }
-Card is Json { is_saved = true }
 
 // A tab that's open on an earlier version drops `has_allowance` from each card that it writes,
 // which would change stamps. So those holes' numbers are also kept in a file that it doesn't know
@@ -100,20 +99,27 @@ fn read(known: Found, policy: Policy) -> Found {
     } else {
       some((_, some(bytes))) =
         answers.first_where(it => it.0 == key_of(index)) else return :unreadable
-      decoded = json.decode<Card>(bytes) catch _ { return :unreadable }
-      Card { holes: decoded.holes.map(hole => hole.with_lies()) }
+      formats.decode_card(bytes) else return :unreadable
     }
 
     if not (1 <= card.holes.size <= holes_per_card) { return :unreadable }
     holes.append(card.holes)
   }
 
-  if holes.any(hole => granted(hole) != hole) {
-    listed = await recall_allowances(known.as_round())
-    holes = holes.map(hole => if listed.holes.has(hole.number) { granted(hole) } else { hole })
+  :round(Round.from_holes(await restore_notes(holes, known.as_round())) else return :unreadable)
+}
+
+// Notes the allowance again on each hole that's listed. The list may have to be waited for, so it's
+// only read if it could make a difference.
+fn restore_notes(take holes: List<Hole>, known: Round?) -> List<Hole> {
+  if holes.all(hole => hole.is_allowance_noted == needs_allowance_noted(hole)) { return holes }
+
+  listed = await recall_allowances(known)
+  for edit hole in holes {
+    if listed.holes.has(hole.number) { hole.is_allowance_noted = needs_allowance_noted(hole) }
   }
 
-  :round(Round.from_holes(holes) else return :unreadable)
+  holes
 }
 
 fn patience_with(key: Str, known: Found, policy: Policy) -> Duration {
@@ -163,11 +169,6 @@ fn contents(file: File, limit: Duration) -> List<u8>? {
       none
     },
   )
-}
-
-fn granted(take hole: Hole) -> Hole {
-  hole.grant_allowance()
-  hole
 }
 
 // Saves a round in place of what `read` has just found, unless that would undo any play.
@@ -246,7 +247,7 @@ fn store(key: Str, file: File?) {
 fn key_of(index: Int) -> Text { "{folder}{index}" }
 
 fn allowances_of(round: Round) -> Allowances {
-  Allowances { holes: round.holes.filter(hole => hole.has_allowance).map(hole => hole.number) }
+  Allowances { holes: round.holes.filter(hole => hole.is_allowance_noted).map(hole => hole.number) }
 }
 
 fn last_card(round: Round) -> Int { (round.holes.size - 1) / holes_per_card }

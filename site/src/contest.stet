@@ -1,6 +1,7 @@
 // The contest on one hole. It's all worked out from the hole, so no stamp is saved.
 import ./habits { Habit, Pardons, is_sighting }
 import ./hole { Hole }
+import ./older_holes
 import ./physics { Shot }
 import ./stroke { Stroke }
 
@@ -15,7 +16,7 @@ pub data Stamps { outcome: Outcome, caught_on: Int?, broken: Habit?, is_redeemed
 
 // The rules in README.md, with its own numbers.
 spec fn is_catch(hole: Hole, stroke: Stroke) -> Bool {
-  is_older = hole.is_finished() and not hole.has_allowance
+  is_older = hole.is_finished() and not hole.is_allowance_noted
   judged = Stroke { ..stroke, is_from_sand: stroke.is_from_sand and not is_older }
   hole.design.plan is :tailored(brief)
     and brief.block is some(block)
@@ -74,15 +75,9 @@ pub fn caught_on(hole: Hole) -> Int? {
   habit = try hole.design.blocked_habit()
   index = try hole.strokes.find_where(
     stroke => stroke.is_miss()
-      and (habit.shows_in(as_judged(hole, stroke)) or stroke.ending == :water)
+      and (habit.shows_in(older_holes.as_stamped(hole, stroke)) or stroke.ending == :water)
   )
   index + 1
-}
-
-// A hole that was finished before there was an allowance for sand is still judged without one.
-fn as_judged(hole: Hole, stroke: Stroke) -> Stroke {
-  if hole.has_allowance or not hole.is_finished() { return stroke }
-  Stroke { ..stroke, is_from_sand: false }
 }
 
 pub fn broken_habit(hole: Hole) -> Habit? {
@@ -138,9 +133,11 @@ pub fn stamps_of(hole: Hole) -> Stamps? {
   Stamps { outcome, caught_on: caught, broken: broken_habit(hole), is_redeemed }
 }
 
-// Finding an older hole's strokes from sand changes none of its stamps.
+// Marking an older hole's strokes from sand changes none of its stamps.
 pub proof fn older_stamps_are_kept(hole: Hole) {
-  claim if not hole.has_allowance { stamps_of(hole.with_lies()) == stamps_of(hole) }
+  claim if not hole.is_allowance_noted {
+    stamps_of(older_holes.with_sand_marked(hole)) == stamps_of(hole)
+  }
 }
 
 fn is_near(shot: Shot, miss: Shot) -> Bool {

@@ -2,19 +2,21 @@
 import json { Json }
 import ./design { Design }
 import ./geometry { Point }
+import ./sand { was_left_in_sand }
 import ./stroke { Stroke }
 
 // After this many strokes, the ball is picked up for one more.
 pub const most_strokes = 8
 
-// `has_allowance` is set as a hole that was played from sand is finished. One that was finished
-// before there was an allowance for sand doesn't have it, and so keeps the stamps that it got.
-pub data Hole is Json {
+pub data Hole {
   number: Int,
   design: Design,
   strokes: List<Stroke> = [],
-  has_allowance: Bool = false,
+  // This only tells a finished hole from an older save's (older_holes.stet).
+  is_allowance_noted: Bool = false,
 }
+
+pub Hole is Json { is_allowance_noted as "has_allowance" }
 
 // Whether a stroke is numbered by its place, was played from where the one before it left the ball,
 // and says what really happened on this hole.
@@ -24,16 +26,8 @@ pub spec fn Hole.logs_truly(self, index: Int) -> Bool {
   stroke.hole == @number
     and stroke.number == index + 1
     and stroke.from == lay
-    and stroke.is_from_sand == @is_from_sand(index)
+    and stroke.is_from_sand == was_left_in_sand(@strokes[..index])
     and stroke.is_true_to(@design.layout)
-}
-
-// The rule in README.md: an earlier stroke ended in the sand, and all those since in water.
-pub spec fn Hole.is_from_sand(self, index: Int) -> Bool {
-  any earlier in 0..min(index, @strokes.size) {
-    @strokes[earlier].ending == :sand
-      and every later in earlier + 1..min(index, @strokes.size) { @strokes[later].ending == :water }
-  }
 }
 
 spec fn has_dropped(strokes: [Stroke]) -> Bool {
@@ -61,30 +55,6 @@ pub fn Hole.score(self) -> Int {
 pub fn Hole.over_par(self) -> Int { @score() - @design.par() }
 
 pub fn Hole.ball(self) -> Point { @strokes.last()?.rest else @design.layout.tee }
-
-pub fn Hole.is_in_sand_after(self, strokes: Int) -> Bool {
-  require 0 <= strokes <= @strokes.size
-  claim result == @is_from_sand(strokes)
-
-  @strokes[..strokes].last_where(it => it.ending != :water)?.ending == some(:sand)
-}
-
-// Earlier versions of the page didn't save which strokes were from sand, so that's worked out again
-// for each hole that's read.
-pub fn Hole.with_lies(self) -> Hole {
-  claim result == Hole { ..self, strokes: result.strokes } and result.strokes.size == @strokes.size
-  claim every i, stroke in @strokes {
-    result.strokes[i] == Stroke { ..stroke, is_from_sand: @is_from_sand(i) }
-  }
-
-  strokes =
-    List.filled_by(@strokes.size, i => Stroke { ..@strokes[i], is_from_sand: @is_in_sand_after(i) })
-  Hole { ..self, strokes }
-}
-
-pub fn Hole.grant_allowance(edit self) {
-  @has_allowance = @is_finished() and @strokes.any(it => it.is_from_sand)
-}
 
 // Whether a stroke was hit from just where this hole has got to.
 pub fn Hole.is_waiting_for(self, stroke: Stroke) -> Bool {

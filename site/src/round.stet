@@ -6,7 +6,9 @@ import ./greenskeeper { design_hole, is_honest }
 import ./habits { Habit }
 import ./hole { Hole, most_strokes }
 import ./matches
+import ./older_holes
 import ./physics { Shot, roll }
+import ./sand { is_ball_in_sand }
 import ./stroke { Stroke }
 
 // The claims on its methods are grouped under the names that README.md gives their rules.
@@ -172,10 +174,11 @@ pub proof fn every_round_is_put_together_again(round: Round) {
   claim Round.from_holes(round.holes) is not none
 }
 
-pub fn Round.with_lies(self) -> Round {
-  claim result.holes == @holes.map(hole => hole.with_lies())
+// This is only for a round from an older save.
+pub fn Round.with_sand_marked(self) -> Round {
+  claim result.holes == @holes.map(hole => older_holes.with_sand_marked(hole))
 
-  Round { holes: @holes.map(hole => hole.with_lies()) }
+  Round { holes: @holes.map(hole => older_holes.with_sand_marked(hole)) }
 }
 
 // Whether this is that same round, with any amount of later play.
@@ -303,10 +306,10 @@ pub fn Round.play(edit self, shot: Shot) -> Stroke? {
     hole.strokes.size + 1,
     hole.ball(),
     shot,
-    is_from_sand: hole.is_in_sand_after(hole.strokes.size),
+    is_from_sand: is_ball_in_sand(hole.strokes),
   )
   hole.strokes.push(stroke)
-  hole.grant_allowance()
+  hole.is_allowance_noted = older_holes.needs_allowance_noted(hole)
   stroke
 }
 

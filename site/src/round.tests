@@ -27,7 +27,7 @@ test "a stroke is from sand if the last one that stayed dry ended there, but nev
 }
 
 test "an older round's strokes from sand are found from its log, and still get just one hole" {
-  var round = json.decode<Round>(saved_sand).with_lies()
+  var round = json.decode<Round>(saved_sand).with_sand_marked()
   expect round.log().filter(it => it.is_from_sand).map(it => (it.hole, it.number)) == [(2, 2)]
 
   miss = round.current().design.brief()?.miss else panic("the hole is plain")

@@ -1,6 +1,7 @@
 // Keeps this tab's round and the saved one the same.
 import storage
 import ./cards { Found, Policy }
+import ./formats
 import ./pocket
 import ./round { Move, Round }
 import ./stroke { Stroke }
@@ -11,12 +12,17 @@ const first_visit = Round()
 // A move shows at once, and is on disk a moment later. `on.outside_change` runs when the round has
 // been replaced by another tab's.
 pub helper saved_round(on.outside_change) {
-  live old_save = storage.slot(pocket.old_key, first_visit, on.outside_change: follow_old_page())
-  live old_round = @old_save.found.map(round => round.with_lies())
+  live old_save = storage.slot(
+    pocket.old_key,
+    first_visit,
+    from_text: formats.decode_old_save,
+    on.outside_change: follow_old_page(),
+  )
+
   live other_tabs = storage.watch(cards.folder, on.outside_change: sync())
 
   // This isn't to be shown until `is_loading` is false.
-  pub var value = @old_round else first_visit
+  pub var value = @old_save.found else first_visit
   pub var is_loading = true
 
   // What was on the cards when this tab last read or wrote them.
@@ -161,7 +167,7 @@ pub helper saved_round(on.outside_change) {
 
   fn tidy_pocket() {
     :round(saved) = @found else return
-    if @old_round is some(moved) and saved.continues(moved) { pocket.remove_old_save() }
+    if @old_save.found is some(moved) and saved.continues(moved) { pocket.remove_old_save() }
     if @old_save.is_unreadable { pocket.put_old_save_aside() }
     pocket.note_cards()
   }
@@ -177,7 +183,7 @@ pub helper saved_round(on.outside_change) {
 
   // A tab that's still on an earlier version of the page may play on before its round has moved.
   fn follow_old_page() {
-    if @old_round is some(round) and round.continues(@value) {
+    if @old_save.found is some(round) and round.continues(@value) {
       replace_with(round)
       sync()
     }

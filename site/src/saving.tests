@@ -133,5 +133,5 @@ test "damaged cards are put aside at the first stroke, and the player is told" {
 test "an older round with a stroke from sand carries over, and its old save is then removed" {
   round = json.decode<Round>(saved_sand)
   tab = resume(round)
-  expect saved(tab) == round.with_lies() and tab.stored(:local, "round") is none
+  expect saved(tab) == round.with_sand_marked() and tab.stored(:local, "round") is none
 }
