@@ -28,7 +28,7 @@ claim before pocket.put(key, text) { key != pocket.old_key or text is none }
 
 live caption: Text = if game.is_rolling {
   ""
-} else if game.is_save_unreadable {
+} else if game.is_save_garbled {
   "Your saved round couldn't be read, so this is a new one."
 } else {
   replays.commentary else words.situation(

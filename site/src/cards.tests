@@ -22,18 +22,18 @@ test "play runs on from a full card to a new one, in both of two tabs and after 
   expect playing.stored_file("round/1")?.text() == json.encode(Card { holes: round.holes[50..] })
 }
 
-type Damage = torn | gap | short_card | long_card | swapped | unfinished_hole
+type Flaw = torn | gap | short_card | long_card | swapped | unfinished_hole
 
 test "cards that don't make a round are all put aside, and none is left in the new round" {
   set_time_limit(120s)
   var holes = Style.steady.play(51).holes
-  damage = each(Damage.all)
-  if damage == :swapped { holes.swap(3, 4) }
-  if damage == :unfinished_hole { holes[3].strokes.clear() }
-  cut = if damage == :short_card { 49 } else if damage == :long_card { 51 } else { 50 }
+  flaw = each(Flaw.all)
+  if flaw == :swapped { holes.swap(3, 4) }
+  if flaw == :unfinished_hole { holes[3].strokes.clear() }
+  cut = if flaw == :short_card { 49 } else if flaw == :long_card { 51 } else { 50 }
   first = json.encode(Card { holes: holes[..cut] })
-  second: Text = if damage == :torn { "\{" } else { json.encode(Card { holes: holes[cut..] }) }
-  cards = [(0, first), (if damage == :gap { 2 } else { 1 }, second)]
+  second: Text = if flaw == :torn { "\{" } else { json.encode(Card { holes: holes[cut..] }) }
+  cards = [(0, first), (if flaw == :gap { 2 } else { 1 }, second)]
 
   tab = start()
   for (index, text) in cards.reversed() { tab.store_file("round/{index}", text) }

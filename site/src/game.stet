@@ -36,7 +36,7 @@ pub live is_rolling = @rolling is not none
 pub live is_loading = @saved.is_loading
 pub live is_storage_refused = @saved.is_refused
 pub live has_save_failed = @saved.has_failed
-pub live is_save_unreadable = @saved.is_unreadable
+pub live is_save_garbled = @saved.is_garbled
 pub live can_putt = not @is_rolling and not @current.is_finished()
 
 pub fn layout_of(hole: Int) -> Layout? { @holes.get(hole - 1)?.design.layout }

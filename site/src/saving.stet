@@ -1,10 +1,12 @@
 // Keeps this tab's round and the saved one the same.
 import storage
-import ./cards { Found, Policy }
+import ./cards { Found }
+import ./disk
 import ./formats
 import ./pocket
 import ./round { Move, Round }
 import ./stroke { Stroke }
+import ./time_limits { Patience }
 
 // This is a constant so that app.stet can claim that the running page never starts a round.
 const first_visit = Round()
@@ -37,20 +39,22 @@ pub helper saved_round(on.outside_change) {
   var is_disk_slow = false
 
   // Once a round has turned out to be readable, it isn't given up.
-  live policy: Policy = if @is_disk_slow {
-    :wait_long
-  } else if @is_starting_over and not @has_read {
-    :give_up
+  live may_give_up = @is_starting_over and not @has_read and not @is_disk_slow
+
+  live patience: Patience = if @is_disk_slow {
+    :long
+  } else if @may_give_up {
+    :last_try
   } else {
-    :keep_trying
+    :usual
   }
 
-  live is_damaged = @found is :damaged(_)
-  live is_saved = not @is_damaged and @value == (@found.as_round() else first_visit)
+  live is_withheld = @found is :withheld(_)
+  live is_saved = not @is_withheld and @value == (@found.as_round() else first_visit)
   pub live has_failed = @is_refused and not @is_loading and not @is_saved
 
-  pub live is_unreadable = @value == first_visit
-    and (@found is :unreadable or (@found is :nothing and @old_save.is_unreadable))
+  pub live is_garbled = @value == first_visit
+    and (@found is :garbled or (@found is :nothing and @old_save.is_unreadable))
 
   // This takes a move and not a closure, so that whatever the page does is one of the round's own
   // methods.
@@ -73,7 +77,7 @@ pub helper saved_round(on.outside_change) {
     (@is_starting_over, @is_loading, @is_refused) = (true, false, false)
 
     // A try that's under way would only wait for those cards again.
-    if @is_damaged { sync.stop() }
+    if @is_withheld { sync.stop() }
     sync()
   }
 
@@ -96,10 +100,10 @@ pub helper saved_round(on.outside_change) {
 
   // A card that's only slow answers in the end, and has to be given longer.
   task notice_slow_disk {
-    run while @is_damaged
+    run while @is_withheld
 
-    :damaged(keys) = @found else return
-    if await cards.can_read(keys) { @is_disk_slow = true }
+    :withheld(keys) = @found else return
+    if await disk.can_read(keys) { @is_disk_slow = true }
   }
 
   pub action sync() {
@@ -107,7 +111,8 @@ pub helper saved_round(on.outside_change) {
 
     await cards.update(
       @found,
-      @policy,
+      @patience,
+      @may_give_up,
       latest => choose(latest),
       outcome => match outcome {
         some(on_cards) => note_success(on_cards)
@@ -118,7 +123,7 @@ pub helper saved_round(on.outside_change) {
 
   // Takes in what has just been read, and gives the round to save, if there's one.
   fn choose(latest: Found) -> Round? {
-    if latest is :damaged(_) {
+    if latest is :withheld(_) {
       @found = latest
       return @value
     }
@@ -134,7 +139,7 @@ pub helper saved_round(on.outside_change) {
   }
 
   fn note_success(on_cards: Found) {
-    if @is_damaged { pocket.forget_stroke() }
+    if @is_withheld { pocket.forget_stroke() }
     (@found, @is_starting_over) = (on_cards, false)
 
     // A move that was made meanwhile is still to be saved.
@@ -147,7 +152,7 @@ pub helper saved_round(on.outside_change) {
     @is_refused = true
 
     // A browser that has never saved a card may allow none, and its player can still play.
-    if not @is_damaged and (@has_read or not pocket.has_cards()) { finish_loading() }
+    if not @is_withheld and (@has_read or not pocket.has_cards()) { finish_loading() }
   }
 
   fn catch_up(latest: Found) {
@@ -177,7 +182,7 @@ pub helper saved_round(on.outside_change) {
 
     @is_loading = false
     if pocket.last_stroke() is some(stroke) and @value.current().is_waiting_for(stroke) {
-      if not @is_unreadable { _ = make(:putt(stroke.shot)) }
+      if not @is_garbled { _ = make(:putt(stroke.shot)) }
     }
   }
 

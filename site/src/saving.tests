@@ -108,7 +108,7 @@ test "a warning that's dismissed stays away until saving has worked and failed a
   expect is_warned(tab)
 }
 
-test "a damaged round is put aside, and the player is told" {
+test "an earlier version's garbled round is put aside, and the player is told" {
   tab = start()
   tab.store(:local, "round", `{"holes":[]}`)
   tab.reload()
@@ -118,7 +118,7 @@ test "a damaged round is put aside, and the player is told" {
   expect tab.stored(:local, "round.unread") == `{"holes":[]}`
 }
 
-test "damaged cards are put aside at the first stroke, and the player is told" {
+test "garbled cards are put aside at the first stroke, and the player is told" {
   tab = start()
   tab.store_file("round/0", "torn".bytes)
   tab.reload()
