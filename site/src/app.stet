@@ -66,7 +66,7 @@ view Waiting() {
 
   <div class="loading">
     <p role="status">
-      if game.is_storage_refused {
+      if game.is_save_out_of_reach {
         "Your saved round can't be reached just now. Trying again…"
       } else {
         "Looking for your round…"

@@ -28,22 +28,24 @@ pub fn Found.as_round(self) -> Round? {
   if self is :round(round) { round } else { none }
 }
 
-// Reads the saved round, and saves the one that `choose` then gives, if any, unless that would undo
-// play. `known` is what this tab last read or wrote. Withheld cards are only replaced if
-// `may_give_up`. `finish` is told what's on the cards afterward, or none if any of that was
-// refused.
+// How an update ended. `done` has what's now on the cards, and `gave_up` the round that has taken
+// the place of withheld ones.
+pub type Report = done(Found) | gave_up(Round) | refused
+
+// Reads the cards, and hands what it finds to `reconcile`. If that gives a round, it's saved,
+// unless it would undo play. `known` is what this tab last read or wrote.
 pub fn update(
   known: Found,
   patience: Patience,
   may_give_up: Bool,
-  choose: fn(Found) -> Round?,
-  finish: fn(Found?),
+  reconcile: fn(Found) -> Round?,
+  finish: fn(Report),
 ) {
   await with_lock(() => {
-    outcome: Found? = await read_and_write(known, patience, may_give_up, choose) catch _ { none }
-    finish(outcome)
+    report = await read_and_write(known, patience, may_give_up, reconcile) catch _ { :refused }
+    finish(report)
   }) catch _ {
-    finish(none)
+    finish(:refused)
   }
 }
 
@@ -51,15 +53,15 @@ fn read_and_write(
   known: Found,
   patience: Patience,
   may_give_up: Bool,
-  choose: fn(Found) -> Round?,
-) -> Found {
+  reconcile: fn(Found) -> Round?,
+) -> Report {
   // A round is compared with what has just been read, and never with what a caller says is saved.
-  claim before write(_, compared, _) { last read returned compared } except [choose]
+  claim before write(_, compared, _) { last read returned compared } except [reconcile]
 
   found = await read(known, patience)
-  round = choose(found) else return found
+  round = reconcile(found) else return :done(found)
   await write(round, found, may_give_up)
-  :round(round)
+  if found is :withheld(_) { :gave_up(round) } else { :done(:round(round)) }
 }
 
 // Keeps other tabs from writing between this one's read and its write.

@@ -34,7 +34,7 @@ pub live pardons = pardons_after(@holes)
 pub live ball = if @rolling is none { @current.ball().vector() } else { @rolling_place }
 pub live is_rolling = @rolling is not none
 pub live is_loading = @saved.is_loading
-pub live is_storage_refused = @saved.is_refused
+pub live is_save_out_of_reach = @saved.is_out_of_reach
 pub live has_save_failed = @saved.has_failed
 pub live is_save_garbled = @saved.is_garbled
 pub live can_putt = not @is_rolling and not @current.is_finished()

@@ -5,6 +5,7 @@ import ./disk
 import ./formats
 import ./pocket
 import ./round { Move, Round }
+import ./stage { Event, Stage, next_stage }
 import ./stroke { Stroke }
 import ./time_limits { Patience }
 
@@ -25,21 +26,24 @@ pub helper saved_round(on.outside_change) {
 
   // This isn't to be shown until `is_loading` is false.
   pub var value = @old_save.found else first_visit
-  pub var is_loading = true
+  var stage = Stage.looking
 
   // What was on the cards when this tab last read or wrote them.
   var found = Found.nothing
-  var has_read = false
 
-  // This is also set by a save that's taking too long.
-  pub var is_refused = false
+  // Storage has refused a read or a save, or a save is overdue. That can happen at any stage, and
+  // the tab then keeps trying.
+  var is_in_trouble = false
 
-  // The player has asked for a new round, and it hasn't yet taken the old one's place.
-  var is_starting_over = false
+  // A withheld card has answered late. That too can happen at any stage, and is never forgotten.
   var is_disk_slow = false
 
-  // Once a round has turned out to be readable, it isn't given up.
-  live may_give_up = @is_starting_over and not @has_read and not @is_disk_slow
+  pub live is_loading = @stage is :looking | :opening
+  live is_starting_over = @stage is :giving_up | :spared
+  live is_withheld = @found is :withheld(_)
+
+  // A slow disk's cards can be read in the end, so they aren't given up.
+  live may_give_up = @stage == :giving_up and not @is_disk_slow
 
   live patience: Patience = if @is_disk_slow {
     :long
@@ -49,9 +53,15 @@ pub helper saved_round(on.outside_change) {
     :usual
   }
 
-  live is_withheld = @found is :withheld(_)
-  live is_saved = not @is_withheld and @value == (@found.as_round() else first_visit)
-  pub live has_failed = @is_refused and not @is_loading and not @is_saved
+  // Whether there's nothing to write. Walking on to a new hole has to be written too.
+  live is_up_to_date = not @is_withheld and @value == round_in(@found)
+
+  // Whether leaving now would lose no play. This asks less than `is_up_to_date`, since a new hole
+  // that wasn't saved is built again from the strokes that were.
+  pub fn has_every_stroke() -> Bool { @value.log() == round_in(@found).log() }
+
+  pub live is_out_of_reach = @is_in_trouble and @is_loading
+  pub live has_failed = @is_in_trouble and not @is_loading and not @is_up_to_date
 
   pub live is_garbled = @value == first_visit
     and (@found is :garbled or (@found is :nothing and @old_save.is_unreadable))
@@ -69,12 +79,11 @@ pub helper saved_round(on.outside_change) {
     played
   }
 
-  pub fn has_every_stroke() -> Bool { @value.log() == (@found.as_round() else first_visit).log() }
-
   pub fn start_over() {
     if not @is_loading { return }
 
-    (@is_starting_over, @is_loading, @is_refused) = (true, false, false)
+    move_on(:start_over)
+    @is_in_trouble = false
 
     // A try that's under way would only wait for those cards again.
     if @is_withheld { sync.stop() }
@@ -84,18 +93,18 @@ pub helper saved_round(on.outside_change) {
   task load { sync() }
 
   task try_again {
-    run while @is_refused and not sync.running
+    run while @is_in_trouble and not sync.running
 
-    await sleep(2s)
+    await sleep(time_limits.between_tries)
     sync()
   }
 
   // A save may never end, so the warning doesn't wait to hear that it has failed.
   task notice_delay {
-    run while not @is_loading and not @is_saved
+    run while not @is_loading and not @is_up_to_date
 
-    await sleep(5s)
-    @is_refused = true
+    await sleep(time_limits.before_warning)
+    @is_in_trouble = true
   }
 
   // A card that's only slow answers in the end, and has to be given longer.
@@ -106,6 +115,7 @@ pub helper saved_round(on.outside_change) {
     if await disk.can_read(keys) { @is_disk_slow = true }
   }
 
+  // Reads the cards, takes in what they have, and writes whatever they then lack.
   pub action sync() {
     queue if running
 
@@ -113,61 +123,83 @@ pub helper saved_round(on.outside_change) {
       @found,
       @patience,
       @may_give_up,
-      latest => choose(latest),
-      outcome => match outcome {
-        some(on_cards) => note_success(on_cards)
-        none => note_refusal()
+      latest => {
+        take_in(latest)
+        if @is_up_to_date { none } else { @value }
+      },
+      report => match report {
+        :done(on_cards) => note_success(on_cards)
+        :gave_up(new_round) => note_fresh_start(new_round)
+        :refused => note_refusal()
       },
     )
   }
 
-  // Takes in what has just been read, and gives the round to save, if there's one.
-  fn choose(latest: Found) -> Round? {
-    if latest is :withheld(_) {
-      @found = latest
-      return @value
-    }
+  // This may replace the tab's round with the saved one, and end the loading. Either of those may
+  // play a stroke again.
+  fn take_in(latest: Found) {
+    // This comes first, since it goes by what the tab knew before.
+    if latest is :round(saved) { catch_up(saved) }
+    @found = latest
+    if @is_withheld { return }
 
-    catch_up(latest)
-    (@found, @has_read) = (latest, true)
-    if @is_loading { @is_refused = false }
+    if @is_loading { @is_in_trouble = false }
+    move_on(:read)
 
     // A long round is carried over before it's shown, or the first stroke would be unsaved until
     // all its cards were written.
-    if @value.holes.size <= cards.holes_per_card { finish_loading() }
-    if @is_saved { none } else { @value }
+    if @value.holes.size <= cards.holes_per_card { move_on(:stop_waiting) }
+  }
+
+  // If two tabs have parted, the first to save wins. But one whose saves have been failing may have
+  // finished holes since, so it keeps them, and `cards.write` goes on refusing it.
+  fn catch_up(saved: Round) {
+    if @value.continues(saved) { return }
+
+    if saved.continues(@value) or @is_loading or @is_up_to_date or @value == first_visit {
+      replace_with(saved)
+    } else if not @has_failed and not @is_starting_over {
+      // This tab putted before it had heard of the other's move, so its stroke comes second.
+      overtaken = @value.current().strokes.last()?.shot
+      replace_with(saved)
+      if overtaken is some(shot) { _ = make(:putt(shot)) }
+    }
   }
 
   fn note_success(on_cards: Found) {
-    if @is_withheld { pocket.forget_stroke() }
-    (@found, @is_starting_over) = (on_cards, false)
+    @found = on_cards
 
     // A move that was made meanwhile is still to be saved.
-    if @is_saved { @is_refused = false }
+    if @is_up_to_date { @is_in_trouble = false }
     tidy_pocket()
-    finish_loading()
+    move_on(:synced)
+  }
+
+  fn note_fresh_start(new_round: Round) {
+    // The stroke in the pocket is the old round's, and a reload mustn't play it on the new one.
+    pocket.forget_stroke()
+    note_success(:round(new_round))
   }
 
   fn note_refusal() {
-    @is_refused = true
+    @is_in_trouble = true
 
-    // A browser that has never saved a card may allow none, and its player can still play.
-    if not @is_withheld and (@has_read or not pocket.has_cards()) { finish_loading() }
+    // A browser that has never saved a card may allow none, and its player can still play. So can
+    // one whose round is known, and only couldn't be carried over.
+    has_no_cards = not @is_withheld and not pocket.has_cards()
+    if has_no_cards or @stage == :opening { move_on(:stop_waiting) }
   }
 
-  fn catch_up(latest: Found) {
-    // If two tabs have parted, the first to save wins. But one whose saves have been failing may
-    // have finished holes since, so it keeps them, and `cards.write` goes on refusing it.
-    if latest is :round(saved) and not @value.continues(saved) {
-      if saved.continues(@value) or @is_loading or @is_saved or @value == first_visit {
-        replace_with(saved)
-      } else if not @has_failed and not @is_starting_over {
-        // This tab putted before it had heard of the other's move, so its stroke comes second.
-        overtaken = @value.current().strokes.last()?.shot
-        replace_with(saved)
-        if overtaken is some(shot) { _ = make(:putt(shot)) }
-      }
-    }
+  fn move_on(event: Event) {
+    was_loading = @is_loading
+    @stage = next_stage(@stage, event)
+    if was_loading and @stage == :playing { replay_unsaved_stroke() }
+  }
+
+  // The page may have been reloaded before its last stroke reached the cards.
+  fn replay_unsaved_stroke() {
+    stroke = pocket.last_stroke() else return
+    if @value.current().is_waiting_for(stroke) and not @is_garbled { _ = make(:putt(stroke.shot)) }
   }
 
   fn tidy_pocket() {
@@ -175,15 +207,6 @@ pub helper saved_round(on.outside_change) {
     if @old_save.found is some(moved) and saved.continues(moved) { pocket.remove_old_save() }
     if @old_save.is_unreadable { pocket.put_old_save_aside() }
     pocket.note_cards()
-  }
-
-  fn finish_loading() {
-    if not @is_loading { return }
-
-    @is_loading = false
-    if pocket.last_stroke() is some(stroke) and @value.current().is_waiting_for(stroke) {
-      if not @is_garbled { _ = make(:putt(stroke.shot)) }
-    }
   }
 
   // A tab that's still on an earlier version of the page may play on before its round has moved.
@@ -199,3 +222,6 @@ pub helper saved_round(on.outside_change) {
     if not @is_loading { _ = on.outside_change() }
   }
 }
+
+// Cards that have no round to give are as good as a new one.
+fn round_in(found: Found) -> Round { found.as_round() else first_visit }

@@ -1,5 +1,10 @@
 // How long the saved round's files are waited for.
 
+// A move that's unsaved for this long brings the warning.
+pub const before_warning = 5s
+
+pub const between_tries = 2s
+
 // The tab that has the lock may have been frozen.
 pub const for_lock = 5s
 
