@@ -136,12 +136,12 @@ fn write(round: Round, found: Found, may_give_up: Bool) {
   }
 
   claim before write_card(_, _) {
-    if found is :garbled | :withheld(_) { aside.put_cards returned _ }
+    if found is :garbled | :withheld(_) { aside.put_cards(from: folder) returned _ }
   }
 
   // Only cards that couldn't be read are ever lost, and only by the player's choice.
-  claim before aside.put_cards(_, lost) {
-    match found {
+  claim before aside.put_cards(from, lost) {
+    from == folder and match found {
       :garbled => lost.is_empty()
       :withheld(keys) => lost == keys and may_give_up
       else => false
